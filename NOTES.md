@@ -1,0 +1,23 @@
+# Notes
+
+## Open questions about the spec
+The spec is a short brief. These are the choices that the owner may want to change.
+
+- **Does spending in one network count toward another's thresholds?** Here it doesn't. Each network
+  label has its own thresholds and its own counters.
+- **What does a ceiling limit?** Here it's the out-of-pocket maximum: what members pay on covered
+  claims, the deductible included. It isn't a cap on what the insurer pays.
+- **How are costs shared after the deductible?** Here by a percentage for each network. There are no
+  copays, and no services that skip the deductible.
+- **In what order do claims count?** Here in the order given, as an insurer counts them when they
+  arrive, and not by date of service. So a late claim never changes an earlier claim's shares.
+- **When do the counters start again?** Here a plan is for one plan year, and a claim that's dated
+  outside that year is refused, since another year's thresholds apply to it.
+
+## Rules that must always hold
+1. The member's and the insurer's shares add up to each claim exactly, and neither is negative.
+2. Nobody pays more toward a deductible once either their own or the family's is met.
+3. Nobody's covered spending passes their ceiling, and the family's never passes the family's.
+4. What a member has paid stays in the family's total after they leave.
+5. A claim counts only for its own member and network, and only if they were covered that day.
+6. A preview shows exactly what the claim would cost if it came next, and changes nothing.
