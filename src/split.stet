@@ -1,0 +1,89 @@
+// Splits one claim at the thresholds that it crosses.
+
+must not panic
+
+import ./terms { Money, Percent }
+
+// The most that can still be charged before each threshold is met.
+pub data Remaining {
+  deductible: Money,
+  ceiling: Money?,  // none if the network has no ceiling
+}
+
+pub data Split {
+  member_pays: Money,
+  insurer_pays: Money,
+
+  // The parts of the claim, which add up to it.
+  deductible: Money = 0,      // the member pays all of this
+  shared: Money = 0,          // the member pays `coinsurance` of this, and the insurer the rest
+  beyond_ceiling: Money = 0,  // the insurer pays all of this
+  uncovered: Money = 0,       // the member pays all of this, and it counts toward nothing
+
+  coinsurance: Money = 0,
+}
+
+// Both the shares and the parts account for every cent, and they agree with each other.
+pub spec fn Split.adds_up_to(self, amount: Money) -> Bool {
+  @member_pays + @insurer_pays == amount
+    and @deductible + @shared + @beyond_ceiling + @uncovered == amount
+    and @member_pays == @deductible + @coinsurance + @uncovered
+    and @coinsurance <= @shared
+}
+
+// A percentage of some cents, to the nearest cent. Half a cent rounds up.
+spec fn exact_percentage(cents: Int, percent: Int) -> Int { (cents * percent + 50) / 100 }
+
+// The plan's rule in the usual words: the member owes the deductible, and a percentage of the rest,
+// but never more than the ceiling allows.
+pub spec fn Split.follows(self, amount: Money, remaining: Remaining, percent: Percent) -> Bool {
+  deductible = min(amount, remaining.deductible).units
+  owed = deductible + exact_percentage(amount.units - deductible, percent)
+  most = (remaining.ceiling else amount).units
+  @member_pays.units == min(owed, most)
+    and @deductible.units == min(deductible, most)
+    and @uncovered == 0
+}
+
+pub fn covered(amount: Money, remaining: Remaining, percent: Percent) -> Split {
+  claim result.adds_up_to(amount)
+  claim result.follows(amount, remaining, percent)
+
+  // The cuts are in the right places: a later part starts only once the threshold before it is met,
+  // and the coinsurance is the plan's percentage of the shared part.
+  claim if result.shared > 0 { result.deductible == remaining.deductible }
+  claim if result.beyond_ceiling > 0 { remaining.ceiling == result.member_pays }
+  claim result.coinsurance.units == exact_percentage(result.shared.units, percent)
+
+  // Without a ceiling, only the claim itself limits what the member pays.
+  deductible = min(min(amount, remaining.deductible), remaining.ceiling else amount)
+  rest = amount - deductible
+  shared = match remaining.ceiling {
+    some(ceiling) => part_below_ceiling(rest, ceiling - deductible, percent)
+    none => rest
+  }
+
+  coinsurance = percentage(shared, percent)
+  beyond_ceiling = rest - shared
+  Split {
+    member_pays: deductible + coinsurance,
+    insurer_pays: shared - coinsurance + beyond_ceiling,
+    deductible,
+    shared,
+    beyond_ceiling,
+    coinsurance,
+  }
+}
+
+fn percentage(amount: Money, percent: Percent) -> Money {
+  amount.mul_div(percent, 100, :half_up) else never
+}
+
+// Returns how much of `amount` is shared before the member's coinsurance has used up `room`.
+fn part_below_ceiling(amount: Money, room: Money, percent: Percent) -> Money {
+  if room == 0 { return 0 }
+  if percentage(amount, percent) <= room { return amount }
+
+  // It has to be the nearest cent. Rounded up or down, its percentage could miss `room` by a cent.
+  room.mul_div(100, percent, :half_up) else never
+}

@@ -1,0 +1,23 @@
+// What a plan says about one network: its thresholds, and how it shares costs between them.
+
+pub type Amount = Decimal(2)
+pub type Money = Amount where it >= 0, "can't be negative"
+pub type Percent = Int where 0 <= it <= 100
+
+// A threshold, for each member and for the whole family. Whichever is reached first applies.
+pub data Limit { individual: Money, family: Money }
+  // The other way around, the two have most likely been swapped.
+  where individual <= family, "the individual amount is above the family's"
+
+pub data Terms {
+  deductible: Limit,
+  coinsurance_percent: Percent,  // the member's part of each claim after the deductible
+  ceiling: Limit? = none,        // the most that members pay in the year, deductible included
+}
+  // A lower ceiling most likely leaves the deductible out, and would understate what's owed.
+  where is_within(deductible, ceiling), "the ceiling is below the deductible, which it includes"
+
+fn is_within(deductible: Limit, ceiling: Limit?) -> Bool {
+  most = ceiling else return true
+  deductible.individual <= most.individual and deductible.family <= most.family
+}
