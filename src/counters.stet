@@ -1,0 +1,142 @@
+// The personal and family counters of one network.
+
+must not panic
+
+import ./split { Remaining, Split }
+import ./terms { Money, Terms }
+
+// What has been paid on covered claims.
+pub data Paid {
+  deductible: Money = 0,
+  total: Money = 0,  // the deductible and coinsurance, which both count toward the ceiling
+}
+
+// The family's total would no longer fit in a Money. Only a network with no ceiling gets that far.
+pub data TotalTooLarge {}
+
+pub type Counters {
+  pub readonly terms: Terms,
+  pub readonly family: Paid = Paid {},
+  by_member: Map<Text, Paid> = Map(),
+}
+  // No deductible is overpaid.
+  claim @family.deductible <= @terms.deductible.family
+  claim every _, paid in @by_member { paid.deductible <= @terms.deductible.individual }
+
+  // No ceiling is passed.
+  claim if @terms.ceiling is some(ceiling) {
+    @family.total <= ceiling.family
+      and every _, paid in @by_member { paid.total <= ceiling.individual }
+  }
+
+  // The family's counters hold what all its members have ever paid.
+  claim @family.deductible == @by_member.values().sum(paid => paid.deductible)
+  claim @family.total == @by_member.values().sum(paid => paid.total)
+
+pub fn Counters.new(terms: Terms) -> Counters {
+  claim result.terms == terms and result.family == Paid {}
+  claim every member: Text { result.paid_by(member) == Paid {} }
+
+  Counters { terms }
+}
+
+pub fn Counters.paid_by(self, member: Str) -> Paid { @by_member.get(member) else Paid {} }
+
+// The most that this member can still be charged.
+pub fn Counters.remaining_for(self, member: Str) -> Remaining {
+  // Each amount can be paid in full, and one more cent would pass a threshold.
+  claim (result.ceiling is none) == (@terms.ceiling is none)
+  claim if result.ceiling is some(left) {
+    not @passes_ceiling(member, left.units) and @passes_ceiling(member, left.units + 1)
+  }
+
+  spec cents = result.deductible.units
+  claim not @passes_deductible(member, cents) and not @passes_ceiling(member, cents)
+  claim @passes_deductible(member, cents + 1) or @passes_ceiling(member, cents + 1)
+
+  paid = @paid_by(member)
+  ceiling = @terms.ceiling.map(limit => {
+    min(limit.individual - paid.total, limit.family - @family.total)
+  })
+
+  limit = @terms.deductible
+  deductible = min(limit.individual - paid.deductible, limit.family - @family.deductible)
+  remaining_within(deductible, ceiling)
+}
+
+spec fn Counters.passes_deductible(self, member: Str, more_cents: Int) -> Bool {
+  @paid_by(member).deductible.units + more_cents > @terms.deductible.individual.units
+    or @family.deductible.units + more_cents > @terms.deductible.family.units
+}
+
+spec fn Counters.passes_ceiling(self, member: Str, more_cents: Int) -> Bool {
+  ceiling = @terms.ceiling else return false
+  @paid_by(member).total.units + more_cents > ceiling.individual.units
+    or @family.total.units + more_cents > ceiling.family.units
+}
+
+// The most that the whole family can still be charged.
+pub fn Counters.family_remaining(self) -> Remaining {
+  remaining_within(
+    @terms.deductible.family - @family.deductible,
+    @terms.ceiling.map(limit => limit.family - @family.total),
+  )
+}
+
+// The family's ceiling can be met before a deductible is, and then the rest of that is never owed.
+fn remaining_within(deductible: Money, ceiling: Money?) -> Remaining {
+  Remaining { deductible: min(deductible, ceiling else deductible), ceiling }
+}
+
+// Splits the member's next covered claim, without counting it.
+pub fn Counters.preview(self, member: Str, amount: Money) -> Split {
+  claim if succeeds {
+    result.adds_up_to(amount)
+      and result.follows(amount, @remaining_for(member), @terms.coinsurance_percent)
+  }
+
+  // Nobody pays toward a deductible once their own or the family's is met.
+  spec is_met = @paid_by(member).deductible >= @terms.deductible.individual
+    or @family.deductible >= @terms.deductible.family
+
+  claim if succeeds and is_met { result.deductible == 0 }
+  claim if fails {
+    @terms.ceiling is none and @family.total.checked_add(amount) is none
+  }
+
+  next = split.covered(amount, @remaining_for(member), @terms.coinsurance_percent)
+  if @family.total.checked_add(next.member_pays) is none { fail TotalTooLarge {} }
+  next
+}
+
+// Splits the member's next covered claim, and counts what they pay.
+pub fn Counters.add(edit self, member: Str, amount: Money) -> Split {
+  claim @terms == old @terms
+  claim if fails { identical(self, old self) }
+  claim if succeeds {
+    result == (old self).preview(member, amount)
+      and @family.is_after(old @family, result)
+      and @paid_by(member).is_after((old self).paid_by(member), result)
+  }
+
+  claim every other: Text {
+    other == member or @paid_by(other) == (old self).paid_by(other)
+  }
+
+  next = @preview(member, amount)
+  @by_member[member] = @paid_by(member).plus(next)
+  @family = @family.plus(next)
+  next
+}
+
+pub spec fn Paid.is_after(self, before: Paid, counted: Split) -> Bool {
+  @deductible == before.deductible + counted.deductible
+    and @total == before.total + counted.member_pays
+}
+
+fn Paid.plus(self, counted: Split) -> Paid {
+  proved require @deductible.checked_add(counted.deductible) is not none
+  proved require @total.checked_add(counted.member_pays) is not none
+
+  Paid { deductible: @deductible + counted.deductible, total: @total + counted.member_pays }
+}
