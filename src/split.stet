@@ -75,6 +75,10 @@ pub fn covered(amount: Money, remaining: Remaining, percent: Percent) -> Split {
   }
 }
 
+pub fn uncovered(amount: Money) -> Split {
+  Split { member_pays: amount, insurer_pays: 0, uncovered: amount }
+}
+
 fn percentage(amount: Money, percent: Percent) -> Money {
   amount.mul_div(percent, 100, :half_up) else never
 }

@@ -1,0 +1,97 @@
+import ./counters { Paid }
+import ./terms { Limit }
+
+fn day(text: Str) -> Date { Date.read(text) else panic("not a date") }
+
+fn bill(member: Str, date: Str, amount: Money, network: Str = "in") -> Claim {
+  Claim { member, date: day(date), network, amount }
+}
+
+// Ann stays all year, Bob leaves after June, and Cal is away from April through August.
+fn family() -> Household {
+  in_network = Terms {
+    deductible: Limit { individual: 500, family: 800 },
+    coinsurance_percent: 20,
+    ceiling: Limit { individual: 2000, family: 4000 },
+  }
+
+  out_of_network = Terms {
+    deductible: Limit { individual: 1000, family: 2000 },
+    coinsurance_percent: 40,
+  }
+
+  plan = Plan {
+    from: day("2027-01-01"),
+    through: day("2027-12-31"),
+    networks: Map.of_pairs([("in", in_network), ("out", out_of_network)]),
+  }
+
+  var members = Map<Text, List<Membership>>()
+  members["ann"] = [Membership { from: day("2020-01-01") }]
+  members["bob"] = [Membership { from: day("2027-02-01"), through: day("2027-06-30") }]
+  members["cal"] = [
+    Membership { from: day("2027-09-01") },
+    Membership { from: day("2020-01-01"), through: day("2027-03-31") },
+  ]
+
+  Household.new(plan, members)
+}
+
+test "each network has its own counters" {
+  var home = family()
+  expect home.post(bill("ann", "2027-03-01", 1500, "out")).member_pays == 1200
+  expect home.networks["out"].family == Paid { deductible: 1000, total: 1200 }
+  expect home.networks["in"].family == Paid {}
+}
+
+test "a departed member's payments still count for the family" {
+  var home = family()
+  _ = home.post(bill("bob", "2027-03-01", 500))
+  expect home.post(bill("ann", "2027-10-01", 500)).deductible == 300
+  expect home.networks["in"].family == Paid { deductible: 800, total: 840 }
+}
+
+test "a membership's first and last days are covered" {
+  expect family().preview(bill("bob", each("2027-02-01", "2027-06-30"), 600)).member_pays == 520
+}
+
+test "a claim outside a membership is all the member's, and counts toward nothing" {
+  var home = family()
+  expect home.post(bill("bob", each("2027-01-31", "2027-07-01"), 600))
+    == Split { member_pays: 600, insurer_pays: 0, uncovered: 600 }
+  expect home.networks["in"].family == Paid {}
+}
+
+test "a member who rejoins carries on from what they had paid" {
+  var home = family()
+  _ = home.post(bill("cal", "2027-03-01", 400))
+  expect home.post(bill("cal", "2027-05-01", 400)).uncovered == 400
+  expect home.post(bill("cal", "2027-09-01", 400)).deductible == 100
+}
+
+test "a late claim counts when it's posted, even after its member has left" {
+  var home = family()
+  _ = home.post(bill("ann", "2027-11-01", 500))
+  expect home.post(bill("bob", "2027-03-01", 500)).deductible == 300
+  expect home.entries.map(entry => entry.split.member_pays) == [500, 340]
+}
+
+test "the plan year's first and last days are accepted" {
+  expect family().preview(bill("ann", each("2027-01-01", "2027-12-31"), 10)).deductible == 10
+}
+
+test "a refused claim changes nothing" {
+  var home = family()
+  expect home.post(bill("Ann", "2027-03-01", 1)) fails :unknown_member
+  expect home.post(bill("ann", "2027-03-01", 1, "inn")) fails :unknown_network
+  expect home.post(bill("ann", each("2026-12-31", "2028-01-01"), 1)) fails :outside_plan_year
+  expect home.entries.is_empty() and home.networks["in"].family == Paid {}
+}
+
+test "a total that can't be held is refused" {
+  var home = family()
+  largest = bill("ann", "2027-03-01", Money.units(Int.max_value()), "out")
+  for _ in 0..2 { _ = home.post(largest) }
+  expect home.preview(largest) fails :too_large
+  expect home.post(largest) fails :too_large
+}
