@@ -35,14 +35,70 @@ pub type Household {
   pub readonly networks: Map<Text, Counters>,
   pub readonly entries: List<Entry> = [],  // in the order that they were posted
 }
+  claim every entry in @entries { entry.split.adds_up_to(entry.filed.amount) }
+  claim every entry in @entries { @networks.has(entry.filed.network) }
+
+  // The family's counters hold every covered claim that was posted, whoever has left since.
+  claim every label, network in @networks {
+    network.family.deductible.units == @entries.sum(entry => entry.deductible_in(label))
+      and network.family.total.units == @entries.sum(entry => entry.spending_in(label))
+  }
+
+  // A member's counters hold their own covered claims, and nobody else's.
+  claim every label, network in @networks {
+    every member: Text {
+      network.paid_by(member).deductible.units == @deductible_by(member, label)
+        and network.paid_by(member).total.units == @spending_by(member, label)
+    }
+  }
+
+spec fn Entry.deductible_in(self, label: Str) -> Int {
+  if @filed.network == label { @split.deductible.units } else { 0 }
+}
+
+spec fn Entry.spending_in(self, label: Str) -> Int {
+  if @filed.network == label { @split.member_pays.units - @split.uncovered.units } else { 0 }
+}
+
+spec fn Household.deductible_by(self, member: Str, label: Str) -> Int {
+  @entries.sum(entry => if entry.filed.member == member { entry.deductible_in(label) } else { 0 })
+}
+
+spec fn Household.spending_by(self, member: Str, label: Str) -> Int {
+  @entries.sum(entry => if entry.filed.member == member { entry.spending_in(label) } else { 0 })
+}
+
+// What the posted claims charge, added up, never passes a threshold.
+pub proof fn no_threshold_is_passed(home: Household, member: Text, label: Text) {
+  require home.networks.has(label)
+
+  spec limits = home.networks[label].terms
+  claim home.deductible_by(member, label) <= limits.deductible.individual.units
+  claim home.entries.sum(entry => entry.deductible_in(label)) <= limits.deductible.family.units
+  claim if limits.ceiling is some(ceiling) {
+    home.spending_by(member, label) <= ceiling.individual.units
+      and home.entries.sum(entry => entry.spending_in(label)) <= ceiling.family.units
+  }
+}
 
 pub fn Household.new(plan: Plan, take members: Map<Text, List<Membership>>) -> Household {
+  claim result.from == plan.from and result.through == plan.through
+  claim result.members == old members and result.entries.is_empty()
+  claim every label: Text {
+    result.networks.get(label)?.terms == plan.networks.get(label)
+  }
+
   var networks = Map<Text, Counters>()
   for label, network_terms in plan.networks { networks[label] = Counters.new(network_terms) }
   Household { from: plan.from, through: plan.through, members, networks }
 }
 
 pub fn Household.covers(self, member: Str, date: Date) -> Bool {
+  claim result
+    == (@members.get(member) is some(spans) and any span in spans {
+      not (date < span.from) and not (span.through is some(last) and last < date)
+    })
+
   memberships = @members.get(member) else return false
   memberships.any(span => span.from <= date <= (span.through else date))
 }
@@ -56,6 +112,19 @@ fn Household.refusal(self, next: Claim) -> Refusal? {
 
 // Returns what `post` would, and changes nothing.
 pub fn Household.preview(self, next: Claim) -> Split {
+  spec is_valid =
+    @members.has(next.member) and @networks.has(next.network) and @from <= next.date <= @through
+
+  claim if succeeds { is_valid and result.adds_up_to(next.amount) }
+  claim if fails and is_valid {
+    fails :too_large and @networks[next.network].family.total.checked_add(next.amount) is none
+  }
+
+  claim if succeeds and not @covers(next.member, next.date) { result.uncovered == next.amount }
+  claim if succeeds and @covers(next.member, next.date) {
+    result == @networks[next.network].preview(next.member, next.amount)
+  }
+
   if @refusal(next) is some(reason) { fail reason }
   if not @covers(next.member, next.date) { return split.uncovered(next.amount) }
   @networks[next.network].preview(next.member, next.amount) catch _ { fail Refusal.too_large }
@@ -63,6 +132,18 @@ pub fn Household.preview(self, next: Claim) -> Split {
 
 // Splits a claim, and counts what the member pays toward their own and the family's thresholds.
 pub fn Household.post(edit self, next: Claim) -> Split {
+  claim if fails { identical(self, old self) }
+  claim if succeeds {
+    result == (old self).preview(next)
+      and @entries == old @entries + [Entry { filed: next, split: result }]
+  }
+
+  // The plan and the memberships stay as they were.
+  claim identical(self, Household { ..old self, networks: @networks, entries: @entries })
+  claim every label: Text {
+    @networks.get(label)?.terms == (old @networks).get(label)?.terms
+  }
+
   if @refusal(next) is some(reason) { fail reason }
   shares = if @covers(next.member, next.date) {
     @networks[next.network].add(next.member, next.amount) catch _ { fail Refusal.too_large }
