@@ -2,6 +2,7 @@
 
 must not panic
 
+import json { Json }
 import time { Date }
 import ./counters { Counters }
 import ./split { Split }
@@ -10,6 +11,8 @@ import ./terms { Money, Terms }
 // One year of a plan, with the terms for each network label.
 pub data Plan { from: Date, through: Date, networks: Map<Text, Terms> }
   where from <= through, "the plan year ends before it starts"
+
+pub Plan is Json
 
 // A time when someone is a member. Both of its days are included.
 pub data Membership { from: Date, through: Date? = none }

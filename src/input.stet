@@ -1,0 +1,38 @@
+// Reads a plan and a household from JSON. Unknown names are refused, since a misspelled "ceiling"
+// or "through" would otherwise mean that there is none.
+
+import json { Json }
+import ./household { Claim, Household, Membership, Plan }
+
+data HouseholdFile { members: Map<Text, List<Membership>>, claims: List<Claim> = [] }
+
+HouseholdFile is Json
+
+// `path` is a place in the JSON, such as claims[2].amount. It's empty for the file as a whole.
+pub data InvalidInput { path: Text, reason: Text }
+
+pub InvalidInput is Shown {
+  fn text(self) -> Text {
+    if @path.is_empty() { @reason } else { "{@path}: {@reason}" }
+  }
+}
+
+fn decode<T: Json + Owned>(source: [u8]) -> T {
+  json.decode_strict<T>(source) catch e { fail InvalidInput { path: e.path, reason: "{e.reason}" } }
+}
+
+pub fn read_plan(source: [u8]) -> Plan { decode<Plan>(source) }
+
+// Posts the claims in the order that they're listed. One refused claim fails the whole household,
+// because every share after it could be wrong.
+pub fn read_household(plan: Plan, source: [u8]) -> Household {
+  file = decode<HouseholdFile>(source)
+  var home = Household.new(plan, file.members)
+  for index, next in file.claims {
+    _ = home.post(next) catch refusal {
+      fail InvalidInput { path: "claims[{index}]", reason: refusal.message }
+    }
+  }
+
+  home
+}

@@ -1,0 +1,63 @@
+const plan_json: [u8] = embed "../example/plan.json"
+const household_json: [u8] = embed "../example/household.json"
+
+// Says why the example is refused once `from` is replaced with `to` in both files.
+fn problem_after(from: Str, to: Str) -> Text {
+  plan = read_plan(plan_json.replace(from, to)) catch e { return e.text() }
+  _ = read_household(plan, household_json.replace(from, to)) catch e { return e.text() }
+  "accepted"
+}
+
+test "claims are posted in the order that they're listed" {
+  home = read_household(read_plan(plan_json), household_json)
+  expect home.entries.map(entry => entry.split.member_pays) == [450, 2000, 320.50, 200, 100]
+}
+
+test "a plan that makes no sense is refused" {
+  low_ceiling = "networks.in: the ceiling is below the deductible, which it includes"
+  expect problem_after(`"family": 1200`, `"family": 4000.01`) == low_ceiling
+  expect problem_after(`"individual": 2000`, `"individual": 499.99`) == low_ceiling
+  expect problem_after(`"family": 1200`, `"family": 499.99`)
+    == "networks.in.deductible: the individual amount is above the family's"
+  expect problem_after(`_percent": 20`, `_percent": 101`)
+    == "networks.in.coinsurance_percent: must be 0 to 100"
+  expect problem_after("2027-12-31", "2026-12-31") == "the plan year ends before it starts"
+}
+
+test "a ceiling may equal the deductible, and a family's threshold a member's" {
+  expect problem_after(`"individual": 2000`, `"individual": 500`) == "accepted"
+  expect problem_after(`"family": 1200`, `"family": 500`) == "accepted"
+}
+
+test "a misspelled or repeated name is refused" {
+  expect problem_after(`"ceiling"`, `"cieling"`).starts_with("networks.in.cieling: ")
+  expect problem_after(`"through": "2027-06`, `"thru": "2027-06`)
+    .starts_with("members.Bob[0].thru: ")
+  expect problem_after(`"out": {`, `"in": {`) == "networks.in: appears twice"
+  expect problem_after(`"Cal": [`, `"Ann": [`) == "members.Ann: appears twice"
+}
+
+test "an amount is whole cents, and isn't negative" {
+  expect problem_after("320.50", "-320.50") == "claims[2].amount: can't be negative"
+  expect problem_after("320.50", "320.505")
+    == "claims[2].amount: must have at most 2 digits after the point"
+  expect problem_after("320.50", "1e30") == "claims[2].amount: is out of range"
+}
+
+test "a bad date is refused" {
+  expect problem_after("2027-04-20", "2027-02-30").starts_with("claims[2].date: must be a date")
+  expect problem_after("2027-06-30", "2024-02-29")
+    == "members.Bob[0]: the membership ends before it starts"
+}
+
+test "a refused claim is named" {
+  expect problem_after(`"Cal": [`, `"Cy": [`) == "claims[2]: the household has no such member"
+}
+
+test "a damaged household is read or refused, and never panics" (position: u16, new_byte: u8?) {
+  var source = copy household_json
+  index = Int(position) % source.size
+  if new_byte is some(byte) { source[index] = byte } else { source.truncate(index) }
+  plan = read_plan(plan_json)
+  _ = read_household(plan, source) catch e { expect not e.reason.is_empty() }
+}
