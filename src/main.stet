@@ -3,13 +3,16 @@
 import cli
 import io
 import system
-import ./household { Household }
+import ./household { Claim, Household }
 import ./input
 import ./report
 
 // Tracks a household's progress toward its deductibles and spending ceilings.
 type Command =
   | status(plan: cli.File, household: cli.File)  // show what has been paid, and what remains
+  | claims(plan: cli.File, household: cli.File)  // show how each claim was split
+  // split one more claim, without counting it
+  | preview(plan: cli.File, household: cli.File, Claim)
 
 Command is cli.Cli
 
@@ -28,6 +31,13 @@ fn load(plan_file: cli.File, household_file: cli.File) -> Household {
 fn answer(command: Command) -> Text {
   match command {
     :status(plan, home) => report.status(load(plan, home))
+    :claims(plan, home) => report.claims(load(plan, home))
+    :preview(plan, home, next) => {
+      loaded = load(plan, home)
+      report.preview(loaded, next) catch refusal {
+        fail Failure { exit_code: 1, message: "can't preview that claim: {refusal.message}" }
+      }
+    }
   }
 }
 

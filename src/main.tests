@@ -78,11 +78,68 @@ test "status says when the family's ceiling has ended the deductibles" with scen
   })
 }
 
+test "claims lists every claim's shares" with scenarios {
+  expected = """
+    Date        Member  Network     Amount  Deductible  Coinsurance  Uncovered   Insurer
+    2027-01-15  Bob     in          450.00      450.00         0.00       0.00      0.00
+    2027-03-02  Ann     in       10,000.00      500.00     1,500.00       0.00  8,000.00
+    2027-04-20  Cal     out         320.50      320.50         0.00       0.00      0.00
+    2027-07-08  Bob     in          200.00        0.00         0.00     200.00      0.00
+    2027-08-11  Cal     in          100.00      100.00         0.00       0.00      0.00
+
+    """
+
+  with_tool(() => {
+    expect run_command("claims plan home") == CommandResult { stdout: expected }
+  })
+}
+
+const preview = "preview plan home --member Cal --date 2027-09-01 --network in --amount 9000"
+
+test "a preview is split at the family's deductible and the family's ceiling" with scenarios {
+  expected = """
+    Part                  Amount  Member pays  Insurer pays
+    Deductible            150.00       150.00          0.00
+    Shared at 20%       6,500.00     1,300.00      5,200.00
+    Beyond the ceiling  2,350.00         0.00      2,350.00
+    Total               9,000.00     1,450.00      7,550.00
+
+    """
+
+  with_tool(() => {
+    expect run_command(preview) == CommandResult { stdout: expected }
+  })
+}
+
+test "a preview for someone who has left says so" with scenarios {
+  expected = """
+    Part                          Amount  Member pays  Insurer pays
+    Not a member on 2027-09-01  9,000.00     9,000.00          0.00
+    Total                       9,000.00     9,000.00          0.00
+
+    """
+
+  with_tool(() => {
+    expect run_command(preview.replace("Cal", "Bob")) == CommandResult { stdout: expected }
+  })
+}
+
+test "a preview of a bad claim is refused" with scenarios {
+  with_tool(() => {
+    expect run_command(preview.replace("2027", "2028")) == CommandResult {
+      exit_code: 1,
+      stderr: "deductibles: can't preview that claim: its date is outside the plan year\n",
+    }
+
+    expect run_command(preview.replace("9000", each("-1", "0.001", "1e30", "ten"))).exit_code == 2
+  })
+}
+
 test "a name can't send control characters to the terminal" with scenarios {
   with_tool(() => {
     write_file("plan", plan_json.replace(`"out"`, `"o\u001b[2J"`))
     write_file("home", household_json.replace(`"out"`, `"o\u001b[2J"`).replace("Cal", `C\u001b[2J`))
-    result = run_command("status plan home")
+    result = run_command("{each("status", "claims")} plan home")
     expect result.exit_code == 0 and not result.stdout.bytes.has(0x1b)
   })
 }

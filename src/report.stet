@@ -3,7 +3,7 @@
 import printf
 import unicode
 import ./counters { Counters }
-import ./household { Household, Membership }
+import ./household { Claim, Household, Membership }
 import ./terms { Money }
 
 pub fn status(home: Household) -> Text {
@@ -86,6 +86,49 @@ fn ceiling_left(network: Counters, member: Str) -> Text {
   if left > 0 { return money(left) }
   is_own_met = network.terms.ceiling?.individual == network.paid_by(member).total
   if is_own_met { "met" } else { "family met" }
+}
+
+// Lists each claim with its shares, in the order that they were counted.
+pub fn claims(home: Household) -> Text {
+  var rows: List<List<Text>> = [
+    ["Date", "Member", "Network", "Amount", "Deductible", "Coinsurance", "Uncovered", "Insurer"],
+  ]
+
+  for entry in home.entries {
+    filed = entry.filed
+    shares = entry.split
+    rows.push([
+      "{filed.date}",
+      filed.member,
+      filed.network,
+      money(filed.amount),
+      money(shares.deductible),
+      money(shares.coinsurance),
+      money(shares.uncovered),
+      money(shares.insurer_pays),
+    ])
+  }
+
+  unicode.format_table(rows, [:left, :left, :left, :right, :right, :right, :right, :right])
+}
+
+// Shows each part that a claim would be split into, and who would pay it.
+pub fn preview(home: Household, next: Claim) -> Text {
+  shares = home.preview(next)
+  percent = home.networks[next.network].terms.coinsurance_percent
+  var rows: List<List<Text>> = [["Part", "Amount", "Member pays", "Insurer pays"]]
+  add_part(edit rows, "Deductible", shares.deductible, shares.deductible)
+  add_part(edit rows, "Shared at {percent}%", shares.shared, shares.coinsurance)
+  add_part(edit rows, "Beyond the ceiling", shares.beyond_ceiling, 0)
+  add_part(edit rows, "Not a member on {next.date}", shares.uncovered, shares.uncovered)
+  rows.push(["Total", money(next.amount), money(shares.member_pays), money(shares.insurer_pays)])
+  unicode.format_table(rows, [:left, :right, :right, :right])
+}
+
+fn add_part(edit rows: List<List<Text>>, name: Str, amount: Money, member_pays: Money) {
+  if amount > 0 {
+    rows.push([name, money(amount), money(member_pays), money(amount - member_pays)])
+  }
 }
 
 fn money(amount: Money) -> Text { amount.text().with_commas() }
