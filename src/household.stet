@@ -5,7 +5,7 @@ must not panic
 import json { Json }
 import time { Date }
 import ./counters { Counters }
-import ./split { Split }
+import ./split { Remaining, Split }
 import ./terms { Money, Terms }
 
 // One year of a plan, with the terms for each network label.
@@ -104,6 +104,22 @@ pub fn Household.covers(self, member: Str, date: Date) -> Bool {
 
   memberships = @members.get(member) else return false
   memberships.any(span => span.from <= date <= (span.through else date))
+}
+
+// The most that a member can still be charged in a network, by their own and the family's limits.
+pub fn Household.remaining_for(self, member: Str, label: Str) -> Remaining {
+  claim succeeds == (@members.has(member) and @networks.has(label))
+  claim if succeeds { result == @networks[label].remaining_for(member) }
+
+  if not @members.has(member) { fail Refusal.unknown_member }
+  network = @networks.get(label) else fail Refusal.unknown_network
+  network.remaining_for(member)
+}
+
+// The most that the whole family can still be charged in a network.
+pub fn Household.family_remaining(self, label: Str) -> Remaining {
+  network = @networks.get(label) else fail Refusal.unknown_network
+  network.family_remaining()
 }
 
 fn Household.refusal(self, next: Claim) -> Refusal? {

@@ -80,6 +80,16 @@ test "the plan year's first and last days are accepted" {
   expect family().preview(bill("ann", each("2027-01-01", "2027-12-31"), 10)).deductible == 10
 }
 
+test "what remains is reported only for a known member and network" {
+  var home = family()
+  _ = home.post(bill("ann", "2027-03-01", 500))
+  expect home.remaining_for("bob", "in") == Remaining { deductible: 300, ceiling: 2000 }
+  expect home.family_remaining("in") == Remaining { deductible: 300, ceiling: 3500 }
+  expect home.remaining_for("Bob", "in") fails :unknown_member
+  expect home.remaining_for("bob", "inn") fails :unknown_network
+  expect home.family_remaining("inn") fails :unknown_network
+}
+
 test "a refused claim changes nothing" {
   var home = family()
   expect home.post(bill("Ann", "2027-03-01", 1)) fails :unknown_member
