@@ -1,0 +1,30 @@
+#!/bin/sh
+# Runs each command on far more members and claims than a household has, and checks the totals.
+set -eu
+cp "$(dirname "$0")/../example/plan.json" .
+members=10000
+claims=${CLAIMS:-200000}
+
+awk -v members="$members" -v claims="$claims" 'BEGIN {
+  print "{\"members\": {"
+  for (i = 0; i < members; i++) printf "%s\"m%d\": [{\"from\": \"2027-01-01\"}]\n", i ? "," : "", i
+  print "}, \"claims\": ["
+  for (i = 0; i < claims; i++) {
+    printf "%s{\"member\": \"m%d\", \"date\": \"2027-05-01\", ", i ? "," : "", i % members
+    printf "\"network\": \"%s\", \"amount\": 100}\n", i % 2 ? "out" : "in"
+  }
+  print "]}"
+}' > household.json
+
+"$PROGRAM" status plan.json household.json > out
+grep -qxF 'Family deductible: met (1,200.00 of 1,200.00 paid)' out
+grep -qxF 'Family ceiling: met (4,000.00 of 4,000.00 paid)' out
+grep -qxF 'Family deductible: met (2,000.00 of 2,000.00 paid)' out
+
+# Every claim is listed, and the members' shares in the network come to the family's ceiling.
+"$PROGRAM" claims plan.json household.json > out
+totals=$(tr -d , < out | awk '$3 == "in" { paid += $5 + $6 } END { print NR - 1, paid }')
+[ "$totals" = "$claims 4000" ]
+
+"$PROGRAM" preview plan.json household.json --member m1 --date 2027-06-01 --network out --amount 100 > out
+grep -qE '^Total +100\.00 +40\.00 +60\.00$' out
