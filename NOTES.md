@@ -21,3 +21,19 @@ The spec is a short brief. These are the choices that the owner may want to chan
 4. What a member has paid stays in the family's total after they leave.
 5. A claim counts only for its own member and network, and only if they were covered that day.
 6. A preview shows exactly what the claim would cost if it came next, and changes nothing.
+
+## Other rules
+- Amounts are whole cents, from 0 to 92,233,720,368,547,758.07. Coinsurance is a whole percentage.
+- Coinsurance is rounded once for each claim, to the nearest cent, and half a cent goes up.
+- There are no negative claims. To correct a claim, change it in the list, and all the shares are
+  worked out again.
+- Claims have no ids, so one that's listed twice counts twice.
+- A claim that arrives after its member has left is covered if its date was.
+- A member who rejoins in the same plan year carries on from what they had paid.
+- Thresholds aren't prorated for part of a year, and don't change when the family's size does.
+- Once a ceiling is met, no more of the deductible is owed, even if that was never met.
+- Names and network labels have to match exactly. An unknown one is refused, and isn't treated as
+  uncovered.
+- One refused claim, or an unknown or repeated name in the JSON, refuses the whole file.
+- A plan is refused if an individual threshold is above the family's, or a ceiling is below its
+  deductible.
