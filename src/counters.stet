@@ -75,12 +75,33 @@ spec fn Counters.passes_ceiling(self, member: Str, more_cents: Int) -> Bool {
     or @family.total.units + more_cents > ceiling.family.units
 }
 
-// The most that the whole family can still be charged.
+// The most that the whole family can still be charged, by the family's thresholds alone.
 pub fn Counters.family_remaining(self) -> Remaining {
+  claim is_left_for_family(result, @terms, @family.deductible.units, @family.total.units)
+
+  // No member is told that they have more left than the family has.
+  claim every member: Text {
+    own = @remaining_for(member)
+    own.deductible <= result.deductible and (own.ceiling else 0) <= (result.ceiling else 0)
+  }
+
   remaining_within(
     @terms.deductible.family - @family.deductible,
     @terms.ceiling.map(limit => limit.family - @family.total),
   )
+}
+
+// After these payments, in cents, each amount in `left` can be paid in full, and one more cent
+// would pass a threshold of the family's.
+pub spec fn is_left_for_family(left: Remaining, terms: Terms, deductible: Int, total: Int) -> Bool {
+  deductible_after = deductible + left.deductible.units
+  meets_deductible = deductible_after == terms.deductible.family.units
+  ceiling = terms.ceiling else return left.ceiling is none and meets_deductible
+  to_ceiling = left.ceiling else return false
+  total + to_ceiling.units == ceiling.family.units
+    and deductible_after <= terms.deductible.family.units
+    and left.deductible <= to_ceiling
+    and (meets_deductible or left.deductible == to_ceiling)
 }
 
 // The family's ceiling can be met before a deductible is, and then the rest of that is never owed.

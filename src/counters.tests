@@ -41,3 +41,10 @@ test "a total that can't be held is refused" {
   expect counters.add("bob", 0.01) fails TotalTooLarge {}
   expect counters.paid_by("bob") == Paid {}
 }
+
+test "the family's remaining amounts don't depend on how many members it has" {
+  var counters = fresh()
+  _ = counters.add("ann", 50_000)
+  expect counters.remaining_for("ann") == Remaining { deductible: 0, ceiling: 0 }
+  expect counters.family_remaining() == Remaining { deductible: 700, ceiling: 2000 }
+}

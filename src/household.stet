@@ -116,8 +116,20 @@ pub fn Household.remaining_for(self, member: Str, label: Str) -> Remaining {
   network.remaining_for(member)
 }
 
-// The most that the whole family can still be charged in a network.
+// The most that the whole family can still be charged in a network, by the family's limits alone.
 pub fn Household.family_remaining(self, label: Str) -> Remaining {
+  claim if @networks.has(label) { succeeds } else { fails :unknown_network }
+
+  // It's exact for the claims that were posted, and not just for the counters.
+  claim if succeeds {
+    counters.is_left_for_family(
+      result,
+      @networks[label].terms,
+      @entries.sum(entry => entry.deductible_in(label)),
+      @entries.sum(entry => entry.spending_in(label)),
+    )
+  }
+
   network = @networks.get(label) else fail Refusal.unknown_network
   network.family_remaining()
 }
