@@ -121,6 +121,7 @@ pub fn Counters.preview(self, member: Str, amount: Money) -> Split {
     or @family.deductible >= @terms.deductible.family
 
   claim if succeeds and is_met { result.deductible == 0 }
+  claim fails == @would_overflow(member, amount)
   claim if fails {
     @terms.ceiling is none and @family.total.checked_add(amount) is none
   }
@@ -128,6 +129,12 @@ pub fn Counters.preview(self, member: Str, amount: Money) -> Split {
   next = split.covered(amount, @remaining_for(member), @terms.coinsurance_percent)
   if @family.total.checked_add(next.member_pays) is none { fail TotalTooLarge {} }
   next
+}
+
+// What the member owes on this claim would take the family's total past the largest amount.
+pub spec fn Counters.would_overflow(self, member: Str, amount: Money) -> Bool {
+  owed = split.cents_owed(amount, @remaining_for(member), @terms.coinsurance_percent)
+  @family.total.units + owed > Int.max_value()
 }
 
 // Splits the member's next covered claim, and counts what they pay.

@@ -110,6 +110,9 @@ pub fn Household.covers(self, member: Str, date: Date) -> Bool {
 pub fn Household.remaining_for(self, member: Str, label: Str) -> Remaining {
   claim succeeds == (@members.has(member) and @networks.has(label))
   claim if succeeds { result == @networks[label].remaining_for(member) }
+  claim if fails {
+    if @members.has(member) { fails :unknown_network } else { fails :unknown_member }
+  }
 
   if not @members.has(member) { fail Refusal.unknown_member }
   network = @networks.get(label) else fail Refusal.unknown_network
@@ -141,6 +144,18 @@ fn Household.refusal(self, next: Claim) -> Refusal? {
   none
 }
 
+// Whether the reason is true of the claim. Several can be.
+pub spec fn Household.has_reason(self, next: Claim, reason: Refusal) -> Bool {
+  match reason {
+    :unknown_member => not @members.has(next.member)
+    :unknown_network => not @networks.has(next.network)
+    :outside_plan_year => next.date < @from or @through < next.date
+    :too_large => @covers(next.member, next.date)
+      and @networks.get(next.network) is some(network)
+      and network.would_overflow(next.member, next.amount)
+  }
+}
+
 // Returns what `post` would, and changes nothing.
 pub fn Household.preview(self, next: Claim) -> Split {
   spec is_valid =
@@ -150,6 +165,13 @@ pub fn Household.preview(self, next: Claim) -> Split {
   claim if fails and is_valid {
     fails :too_large and @networks[next.network].family.total.checked_add(next.amount) is none
   }
+
+  // It's refused exactly when there's a reason to, and the reason that it gives is true.
+  claim if succeeds {
+    every reason: Refusal { not @has_reason(next, reason) }
+  }
+
+  claim if fails Refusal(reason) { @has_reason(next, reason) }
 
   claim if succeeds and not @covers(next.member, next.date) { result.uncovered == next.amount }
   claim if succeeds and @covers(next.member, next.date) {

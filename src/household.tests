@@ -105,3 +105,20 @@ test "a total that can't be held is refused" {
   expect home.preview(largest) fails :too_large
   expect home.post(largest) fails :too_large
 }
+
+test "a claim with several faults is refused for its member, then its network, then its date" {
+  expect family().preview(bill("Ann", "2028-01-01", 1, "inn")) fails :unknown_member
+  expect family().preview(bill("ann", "2028-01-01", 1, "inn")) fails :unknown_network
+}
+
+test "a claim outside the plan year is refused, even if its member had left by then" {
+  expect family().preview(bill("bob", "2028-01-01", 1)) fails :outside_plan_year
+}
+
+test "the largest claim is accepted if what the member owes on it can be counted" {
+  var home = family()
+  largest = Money.units(Int.max_value())
+  _ = home.post(bill("ann", "2027-03-01", largest, "out"))
+  expect home.post(bill("ann", "2027-03-01", largest, "out")).shared == largest
+  expect home.post(bill("bob", "2027-07-01", largest, "out")).uncovered == largest
+}

@@ -36,12 +36,15 @@ spec fn exact_percentage(cents: Int, percent: Int) -> Int { (cents * percent + 5
 
 // The plan's rule in the usual words: the member owes the deductible, and a percentage of the rest,
 // but never more than the ceiling allows.
-pub spec fn Split.follows(self, amount: Money, remaining: Remaining, percent: Percent) -> Bool {
+pub spec fn cents_owed(amount: Money, remaining: Remaining, percent: Percent) -> Int {
   deductible = min(amount, remaining.deductible).units
   owed = deductible + exact_percentage(amount.units - deductible, percent)
-  most = (remaining.ceiling else amount).units
-  @member_pays.units == min(owed, most)
-    and @deductible.units == min(deductible, most)
+  min(owed, (remaining.ceiling else amount).units)
+}
+
+pub spec fn Split.follows(self, amount: Money, remaining: Remaining, percent: Percent) -> Bool {
+  @member_pays.units == cents_owed(amount, remaining, percent)
+    and @deductible == min(min(amount, remaining.deductible), remaining.ceiling else amount)
     and @uncovered == 0
 }
 
