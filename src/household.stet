@@ -41,6 +41,10 @@ pub type Household {
   claim every entry in @entries { entry.split.adds_up_to(entry.filed.amount) }
   claim every entry in @entries { @networks.has(entry.filed.network) }
 
+  // Every claim is for a member and in the plan year, and is uncovered just if they were that day.
+  claim every entry in @entries { @from <= entry.filed.date <= @through }
+  claim every entry in @entries { entry.agrees_with(@members) }
+
   // The family's counters hold every covered claim that was posted, whoever has left since.
   claim every label, network in @networks {
     network.family.deductible.units == @entries.sum(entry => entry.deductible_in(label))
@@ -54,6 +58,21 @@ pub type Household {
         and network.paid_by(member).total.units == @spending_by(member, label)
     }
   }
+
+spec fn Entry.agrees_with(self, members: Map<Text, List<Membership>>) -> Bool {
+  spans = members.get(@filed.member) else return false
+  if includes(spans, @filed.date) {
+    @split.uncovered == 0
+  } else {
+    @split.uncovered == @filed.amount
+  }
+}
+
+spec fn includes(spans: [Membership], date: Date) -> Bool {
+  any span in spans {
+    not (date < span.from) and not (span.through is some(last) and last < date)
+  }
+}
 
 spec fn Entry.deductible_in(self, label: Str) -> Int {
   if @filed.network == label { @split.deductible.units } else { 0 }
@@ -97,10 +116,7 @@ pub fn Household.new(plan: Plan, take members: Map<Text, List<Membership>>) -> H
 }
 
 pub fn Household.covers(self, member: Str, date: Date) -> Bool {
-  claim result
-    == (@members.get(member) is some(spans) and any span in spans {
-      not (date < span.from) and not (span.through is some(last) and last < date)
-    })
+  claim result == (@members.get(member) is some(spans) and includes(spans, date))
 
   memberships = @members.get(member) else return false
   memberships.any(span => span.from <= date <= (span.through else date))

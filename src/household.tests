@@ -122,3 +122,19 @@ test "the largest claim is accepted if what the member owes on it can be counted
   expect home.post(bill("ann", "2027-03-01", largest, "out")).shared == largest
   expect home.post(bill("bob", "2027-07-01", largest, "out")).uncovered == largest
 }
+
+test "periods may overlap or last one day, and someone with none is never covered" {
+  var members = Map<Text, List<Membership>>()
+  members["ann"] = []
+  members["bob"] = [
+    Membership { from: day("2027-05-01"), through: day("2027-05-01") },
+    Membership { from: day("2027-02-01"), through: day("2027-03-31") },
+    Membership { from: day("2027-03-01"), through: day("2027-03-15") },
+  ]
+
+  plan = Plan { from: day("2027-01-01"), through: day("2027-12-31"), networks: Map() }
+  home = Household.new(plan, members)
+  expect home.covers("bob", day(each("2027-03-10", "2027-03-16", "2027-05-01")))
+  expect not home.covers("bob", day(each("2027-04-30", "2027-05-02", "9999-12-31")))
+  expect not home.covers(each("ann", "nobody"), day("2027-05-01"))
+}
