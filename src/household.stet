@@ -105,7 +105,7 @@ pub proof fn no_threshold_is_passed(home: Household, member: Text, label: Text) 
 
 pub fn Household.new(plan: Plan, take members: Map<Text, List<Membership>>) -> Household {
   claim result.from == plan.from and result.through == plan.through
-  claim result.members == old members and result.entries.is_empty()
+  claim identical(result.members, old members) and result.entries.is_empty()
   claim every label: Text {
     result.networks.get(label)?.terms == plan.networks.get(label)
   }

@@ -21,18 +21,45 @@ fn decode<T: Json + Owned>(source: [u8]) -> T {
   json.decode_strict<T>(source) catch e { fail InvalidInput { path: e.path, reason: "{e.reason}" } }
 }
 
-pub fn read_plan(source: [u8]) -> Plan { decode<Plan>(source) }
+pub fn read_plan(source: [u8]) -> Plan {
+  claim if succeeds { json.means_strictly(json.unmarked(source), result) }
+
+  decode<Plan>(source)
+}
 
 // Posts the claims in the order that they're listed. One refused claim fails the whole household,
 // because every share after it could be wrong.
 pub fn read_household(plan: Plan, source: [u8]) -> Household {
+  claim if succeeds {
+    any file: HouseholdFile {
+      json.means_strictly(json.unmarked(source), file) and holds_exactly(result, plan, file)
+    }
+  }
+
   file = decode<HouseholdFile>(source)
+  spec listed = file
   var home = Household.new(plan, file.members)
   for index, next in file.claims {
+    invariant home.entries.map(entry => entry.filed) == listed.claims[..index]
+    invariant identical(home.members, listed.members) and is_under(home, plan)
+
     _ = home.post(next) catch refusal {
       fail InvalidInput { path: "claims[{index}]", reason: refusal.message }
     }
   }
 
   home
+}
+
+// The file's members, and its claims in its order, with none added, dropped or changed.
+spec fn holds_exactly(home: Household, plan: Plan, file: HouseholdFile) -> Bool {
+  home.entries.map(entry => entry.filed) == file.claims
+    and identical(home.members, file.members)
+    and is_under(home, plan)
+}
+
+spec fn is_under(home: Household, plan: Plan) -> Bool {
+  home.from == plan.from
+    and home.through == plan.through
+    and every label: Text { home.networks.get(label)?.terms == plan.networks.get(label) }
 }

@@ -13,6 +13,23 @@ test "claims are posted in the order that they're listed" {
   expect home.entries.map(entry => entry.split.member_pays) == [450, 2000, 320.50, 200, 100]
 }
 
+test "a claim that's listed late counts late, and one that's listed twice counts twice" {
+  source = """
+    \{
+      "members": \{"Ann": [\{"from": "2027-01-01"}]},
+      "claims": [
+        \{"member": "Ann", "date": "2027-09-01", "network": "in", "amount": 400},
+        \{"member": "Ann", "date": "2027-02-01", "network": "in", "amount": 300},
+        \{"member": "Ann", "date": "2027-02-01", "network": "in", "amount": 300},
+        \{"member": "Ann", "date": "2027-01-01", "network": "in", "amount": 0}
+      ]
+    }
+    """
+
+  home = read_household(read_plan(plan_json), source)
+  expect home.entries.map(entry => entry.split.member_pays) == [400, 140, 60, 0]
+}
+
 test "a plan that makes no sense is refused" {
   low_ceiling = "networks.in: the ceiling is below the deductible, which it includes"
   expect problem_after(`"family": 1200`, `"family": 4000.01`) == low_ceiling
