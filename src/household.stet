@@ -202,6 +202,7 @@ pub fn Household.preview(self, next: Claim) -> Split {
 // Splits a claim, and counts what the member pays toward their own and the family's thresholds.
 pub fn Household.post(edit self, next: Claim) -> Split {
   claim if fails { identical(self, old self) }
+  claim if fails Refusal(reason) { (old self).has_reason(next, reason) }
   claim if succeeds {
     result == (old self).preview(next)
       and @entries == old @entries + [Entry { filed: next, split: result }]

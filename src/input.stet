@@ -2,7 +2,7 @@
 // or "through" would otherwise mean that there is none.
 
 import json { Json }
-import ./household { Claim, Household, Membership, Plan }
+import ./household { Claim, Household, Membership, Plan, Refusal }
 
 data HouseholdFile { members: Map<Text, List<Membership>>, claims: List<Claim> = [] }
 
@@ -23,6 +23,9 @@ fn decode<T: Json + Owned>(source: [u8]) -> T {
 
 pub fn read_plan(source: [u8]) -> Plan {
   claim if succeeds { json.means_strictly(json.unmarked(source), result) }
+  claim every plan: Plan {
+    if json.spells(source, plan) { succeeds }
+  }
 
   decode<Plan>(source)
 }
@@ -36,14 +39,37 @@ pub fn read_household(plan: Plan, source: [u8]) -> Household {
     }
   }
 
+  claim if decode<HouseholdFile>(source) returns file {
+    if is_countable(plan, file) { succeeds }
+  }
+
   file = decode<HouseholdFile>(source)
   spec listed = file
   var home = Household.new(plan, file.members)
   for index, next in file.claims {
     invariant home.entries.map(entry => entry.filed) == listed.claims[..index]
     invariant identical(home.members, listed.members) and is_under(home, plan)
+    invariant every _, network in home.networks {
+      network.family.total.units <= listed.claims[..index].sum(filed => filed.amount.units)
+    }
+
+    prove listed.claims[..index].sum(filed => filed.amount.units) + next.amount.units
+      <= listed.claims.sum(filed => filed.amount.units)
+    prove if is_countable(plan, listed) {
+      home.members.has(next.member) and home.from <= next.date <= home.through
+    }
+
+    prove if is_countable(plan, listed) { home.networks.has(next.network) }
+    prove if is_countable(plan, listed) {
+      home.networks[next.network].family.total.checked_add(next.amount) is not none
+    }
+
+    prove if is_countable(plan, listed) {
+      every reason: Refusal { not home.has_reason(next, reason) }
+    }
 
     _ = home.post(next) catch refusal {
+      prove not is_countable(plan, listed)
       fail InvalidInput { path: "claims[{index}]", reason: refusal.message }
     }
   }
@@ -62,4 +88,14 @@ spec fn is_under(home: Household, plan: Plan) -> Bool {
   home.from == plan.from
     and home.through == plan.through
     and every label: Text { home.networks.get(label)?.terms == plan.networks.get(label) }
+}
+
+// Every claim is for one of the members, in a network and the year of the plan, and together they
+// aren't above the largest amount.
+spec fn is_countable(plan: Plan, file: HouseholdFile) -> Bool {
+  file.claims.sum(filed => filed.amount.units) <= Int.max_value() and every filed in file.claims {
+    file.members.has(filed.member)
+      and plan.networks.has(filed.network)
+      and plan.from <= filed.date <= plan.through
+  }
 }

@@ -46,6 +46,13 @@ test "a ceiling may equal the deductible, and a family's threshold a member's" {
   expect problem_after(`"family": 1200`, `"family": 500`) == "accepted"
 }
 
+test "a plan year or a membership may last one day, and a household may have no claims" {
+  plan = read_plan(plan_json.replace("2027-12-31", "2027-01-01"))
+  source = `{"members": {"Ann": [{"from": "2027-01-01", "through": "2027-01-01"}]}}`
+  home = read_household(plan, source)
+  expect home.covers("Ann", plan.through) and home.entries.is_empty()
+}
+
 test "a misspelled or repeated name is refused" {
   expect problem_after(`"ceiling"`, `"cieling"`).starts_with("networks.in.cieling: ")
   expect problem_after(`"through": "2027-06`, `"thru": "2027-06`)
@@ -69,6 +76,18 @@ test "a bad date is refused" {
 
 test "a refused claim is named" {
   expect problem_after(`"Cal": [`, `"Cy": [`) == "claims[2]: the household has no such member"
+  expect problem_after(`"out": {`, `"far": {`) == "claims[2]: the plan has no such network"
+  expect problem_after("2027-08-11", "2028-01-01") == "claims[4]: its date is outside the plan year"
+}
+
+test "a file whose total can't be counted is refused" {
+  plan = read_plan(plan_json.replace(`_percent": 40`, `_percent": 100`))
+  source = household_json.replace(`"in"`, `"out"`).replace("10000", "92233720368547758.07")
+
+  expect read_household(plan, source) fails InvalidInput {
+    path: "claims[1]",
+    reason: "the family's total would be too large to count",
+  }
 }
 
 test "a damaged household is read or refused, and never panics" (position: u16, new_byte: u8?) {
