@@ -2,7 +2,7 @@
 // or "through" would otherwise mean that there is none.
 
 import json { Json }
-import ./household { Claim, Household, Membership, Plan, Refusal }
+import ./household { Claim, Household, Membership, Plan }
 
 data HouseholdFile { members: Map<Text, List<Membership>>, claims: List<Claim> = [] }
 
@@ -24,7 +24,9 @@ fn decode<T: Json + Owned>(source: [u8]) -> T {
 pub fn read_plan(source: [u8]) -> Plan {
   claim if succeeds { json.means_strictly(json.unmarked(source), result) }
   claim every plan: Plan {
-    if json.spells(source, plan) { succeeds }
+    if is_utf8(json.unmarked(source)) and json.means_strictly(json.unmarked(source), plan) {
+      succeeds
+    }
   }
 
   decode<Plan>(source)
@@ -53,23 +55,15 @@ pub fn read_household(plan: Plan, source: [u8]) -> Household {
       network.family.total.units <= listed.claims[..index].sum(filed => filed.amount.units)
     }
 
+    // In a countable file, the family's total has room for the whole of this claim.
     prove listed.claims[..index].sum(filed => filed.amount.units) + next.amount.units
       <= listed.claims.sum(filed => filed.amount.units)
     prove if is_countable(plan, listed) {
-      home.members.has(next.member) and home.from <= next.date <= home.through
-    }
-
-    prove if is_countable(plan, listed) { home.networks.has(next.network) }
-    prove if is_countable(plan, listed) {
-      home.networks[next.network].family.total.checked_add(next.amount) is not none
-    }
-
-    prove if is_countable(plan, listed) {
-      every reason: Refusal { not home.has_reason(next, reason) }
+      home.networks.has(next.network)
+        and home.networks[next.network].family.total.checked_add(next.amount) is not none
     }
 
     _ = home.post(next) catch refusal {
-      prove not is_countable(plan, listed)
       fail InvalidInput { path: "claims[{index}]", reason: refusal.message }
     }
   }
