@@ -17,7 +17,8 @@ pub fn status(home: Household) -> Text {
     text.add("{network.terms.coinsurance_percent}% coinsurance\n")
     text.add("Family deductible: {family_deductible(network)}\n")
     text.add("Family ceiling: {family_ceiling(network)}\n")
-    text.add(member_progress(network, home.members.keys()))
+    progress = member_rows(network, home.members.keys())
+    text.add(unicode.format_table(progress, [:left, :right, :right, :right, :right]))
   }
 
   text
@@ -33,7 +34,36 @@ fn describe(memberships: [Membership]) -> Text {
     .join(", ")
 }
 
+// The claims below say when each word is used, from what's been paid and not from what's left.
+spec fn is_own_deductible_met(network: Counters, member: Str) -> Bool {
+  network.paid_by(member).deductible >= network.terms.deductible.individual
+}
+
+spec fn is_family_deductible_met(network: Counters) -> Bool {
+  network.family.deductible >= network.terms.deductible.family
+}
+
+spec fn is_own_ceiling_met(network: Counters, member: Str) -> Bool {
+  network.terms.ceiling is some(limit) and network.paid_by(member).total >= limit.individual
+}
+
+spec fn is_family_ceiling_met(network: Counters) -> Bool {
+  network.terms.ceiling is some(limit) and network.family.total >= limit.family
+}
+
 fn family_deductible(network: Counters) -> Text {
+  spec progress =
+    "({money(network.family.deductible)} of {money(network.terms.deductible.family)} paid)"
+
+  claim if is_family_deductible_met(network) {
+    result == "met {progress}"
+  } else if is_family_ceiling_met(network) {
+    result == "not met, but the ceiling is {progress}"
+  } else {
+    quoted = network.family_remaining().deductible
+    quoted > 0 and result == "{money(quoted)} left {progress}"
+  }
+
   paid = network.family.deductible
   limit = network.terms.deductible.family
   left = network.family_remaining().deductible
@@ -42,6 +72,15 @@ fn family_deductible(network: Counters) -> Text {
 }
 
 fn family_ceiling(network: Counters) -> Text {
+  spec total = network.family.total
+  claim match network.terms.ceiling {
+    none => result == "none ({money(total)} paid)"
+    some(most) if total >= most.family =>
+      result == "met ({money(total)} of {money(most.family)} paid)"
+    some(most) =>
+      result == "{money(most.family - total)} left ({money(total)} of {money(most.family)} paid)"
+  }
+
   paid = money(network.family.total)
   if network.terms.ceiling is some(limit) and network.family_remaining().ceiling is some(left) {
     return "{left_or_met(left)} ({paid} of {money(limit.family)} paid)"
@@ -54,7 +93,19 @@ fn left_or_met(left: Money) -> Text {
   if left == 0 { "met" } else { "{money(left)} left" }
 }
 
-fn member_progress(network: Counters, members: [Text]) -> Text {
+fn member_rows(network: Counters, members: [Text]) -> List<List<Text>> {
+  // Below the headings, each member has one row, which has their own amounts.
+  claim result.size == 1 + members.size
+  claim every index, member in members {
+    result[1 + index] == [
+      member,
+      money(network.paid_by(member).deductible),
+      deductible_left(network, member),
+      money(network.paid_by(member).total),
+      ceiling_left(network, member),
+    ]
+  }
+
   var rows: List<List<Text>> = [
     ["Member", "Deductible paid", "Left", "Total paid", "Left to ceiling"],
   ]
@@ -69,11 +120,22 @@ fn member_progress(network: Counters, members: [Text]) -> Text {
     ])
   }
 
-  unicode.format_table(rows, [:left, :right, :right, :right, :right])
+  rows
 }
 
 // An amount, or else the reason that nothing is left.
 fn deductible_left(network: Counters, member: Str) -> Text {
+  claim if is_own_deductible_met(network, member) {
+    result == "met"
+  } else if is_family_deductible_met(network) {
+    result == "family met"
+  } else if is_own_ceiling_met(network, member) or is_family_ceiling_met(network) {
+    result == "ceiling met"
+  } else {
+    quoted = network.remaining_for(member).deductible
+    quoted > 0 and result == money(quoted)
+  }
+
   left = network.remaining_for(member).deductible
   limit = network.terms.deductible
   if left > 0 { return money(left) }
@@ -82,6 +144,16 @@ fn deductible_left(network: Counters, member: Str) -> Text {
 }
 
 fn ceiling_left(network: Counters, member: Str) -> Text {
+  claim if network.terms.ceiling is none {
+    result == "no ceiling"
+  } else if is_own_ceiling_met(network, member) {
+    result == "met"
+  } else if is_family_ceiling_met(network) {
+    result == "family met"
+  } else {
+    network.remaining_for(member).ceiling is some(quoted) and quoted > 0 and result == money(quoted)
+  }
+
   left = network.remaining_for(member).ceiling else return "no ceiling"
   if left > 0 { return money(left) }
   is_own_met = network.terms.ceiling?.individual == network.paid_by(member).total
