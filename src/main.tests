@@ -111,6 +111,21 @@ test "a preview is split at the family's deductible and the family's ceiling" wi
   })
 }
 
+test "a preview names the percentage of the claim's own network" with scenarios {
+  expected = """
+    Part             Amount  Member pays  Insurer pays
+    Deductible       679.50       679.50          0.00
+    Shared at 40%  8,320.50     3,328.20      4,992.30
+    Total          9,000.00     4,007.70      4,992.30
+
+    """
+
+  with_tool(() => {
+    expect run_command(preview.replace("--network in", "--network out"))
+      == CommandResult { stdout: expected }
+  })
+}
+
 test "a preview for someone who has left says so" with scenarios {
   expected = """
     Part                          Amount  Member pays  Insurer pays

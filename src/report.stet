@@ -4,6 +4,7 @@ import printf
 import unicode
 import ./counters { Counters }
 import ./household { Claim, Household, Membership }
+import ./split
 import ./terms { Money }
 
 pub fn status(home: Household) -> Text {
@@ -186,6 +187,29 @@ pub fn claims(home: Household) -> Text {
 
 // Shows each part that a claim would be split into, and who would pay it.
 pub fn preview(home: Household, next: Claim) -> Text {
+  unicode.format_table(preview_rows(home, next), [:left, :right, :right, :right])
+}
+
+fn preview_rows(home: Household, next: Claim) -> List<List<Text>> {
+  claim if home.preview(next) returns _ { succeeds }
+  claim if succeeds {
+    quoted = home.preview(next)
+    rate = home.networks[next.network].terms.coinsurance_percent
+    result[1..]
+      == part_rows("Deductible", quoted.deductible, quoted.deductible)
+        + part_rows("Shared at {rate}%", quoted.shared, quoted.coinsurance)
+        + part_rows("Beyond the ceiling", quoted.beyond_ceiling, 0)
+        + part_rows("Not a member on {next.date}", quoted.uncovered, quoted.uncovered)
+        + [["Total", money(next.amount), money(quoted.member_pays), money(quoted.insurer_pays)]]
+  }
+
+  // The percentage that it names is the one that the member is charged.
+  claim if succeeds {
+    quoted = home.preview(next)
+    rate = home.networks[next.network].terms.coinsurance_percent
+    quoted.coinsurance.units == split.exact_percentage(quoted.shared.units, rate)
+  }
+
   shares = home.preview(next)
   percent = home.networks[next.network].terms.coinsurance_percent
   var rows: List<List<Text>> = [["Part", "Amount", "Member pays", "Insurer pays"]]
@@ -194,10 +218,18 @@ pub fn preview(home: Household, next: Claim) -> Text {
   add_part(edit rows, "Beyond the ceiling", shares.beyond_ceiling, 0)
   add_part(edit rows, "Not a member on {next.date}", shares.uncovered, shares.uncovered)
   rows.push(["Total", money(next.amount), money(shares.member_pays), money(shares.insurer_pays)])
-  unicode.format_table(rows, [:left, :right, :right, :right])
+  rows
+}
+
+// A part has one row, or none if it's empty.
+spec fn part_rows(name: Str, amount: Money, member_pays: Money) -> [List<Text>] {
+  if amount == 0 or member_pays > amount { return [] }
+  [[name, money(amount), money(member_pays), money(amount - member_pays)]]
 }
 
 fn add_part(edit rows: List<List<Text>>, name: Str, amount: Money, member_pays: Money) {
+  claim rows == old rows + part_rows(name, amount, member_pays)
+
   if amount > 0 {
     rows.push([name, money(amount), money(member_pays), money(amount - member_pays)])
   }

@@ -32,7 +32,7 @@ pub spec fn Split.adds_up_to(self, amount: Money) -> Bool {
 }
 
 // A percentage of some cents, to the nearest cent. Half a cent rounds up.
-spec fn exact_percentage(cents: Int, percent: Int) -> Int { (cents * percent + 50) / 100 }
+pub spec fn exact_percentage(cents: Int, percent: Int) -> Int { (cents * percent + 50) / 100 }
 
 // The plan's rule in the usual words: the member owes the deductible, and a percentage of the rest,
 // but never more than the ceiling allows.
