@@ -78,6 +78,29 @@ test "status says when the family's ceiling has ended the deductibles" with scen
   })
 }
 
+test "status shows all of a member's periods, or that they have none" with scenarios {
+  members = [
+    `"Ann": []`,
+    `"Bob": [{"from": "2027-01-01", "through": "2027-03-31"},`
+      + `{"from": "2027-06-01", "through": "2027-06-01"}, {"from": "2027-09-01"}]`,
+  ]
+
+  expected = """
+    Plan year 2027-01-01 to 2027-12-31, 0 claims
+
+    Member  Covered
+    Ann     never
+    Bob     2027-01-01 to 2027-03-31, 2027-06-01 to 2027-06-01, from 2027-09-01
+
+    Network in
+    """
+
+  with_tool(() => {
+    write_file("home", `{"members": {` + members.join(",") + "}}")
+    expect run_command("status plan home").stdout.starts_with(expected)
+  })
+}
+
 test "claims lists every claim's shares" with scenarios {
   expected = """
     Date        Member  Network     Amount  Deductible  Coinsurance  Uncovered   Insurer

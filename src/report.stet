@@ -10,9 +10,7 @@ import ./terms { Money }
 pub fn status(home: Household) -> Text {
   count = home.entries.size.with_noun("claim", "claims")
   var text = "Plan year {home.from} to {home.through}, {count}\n\n"
-  var rows: List<List<Text>> = [["Member", "Covered"]]
-  for member, memberships in home.members { rows.push([member, describe(memberships)]) }
-  text.add(unicode.format_table(rows, []))
+  text.add(unicode.format_table(coverage_rows(home), []))
   for label, network in home.networks {
     text.add("\nNetwork {printf.replace_control_chars(label)}, ")
     text.add("{network.terms.coinsurance_percent}% coinsurance\n")
@@ -25,14 +23,32 @@ pub fn status(home: Household) -> Text {
   text
 }
 
+fn coverage_rows(home: Household) -> List<List<Text>> {
+  claim result.size == 1 + home.members.size
+  claim every member, memberships in home.members { result.has([member, describe(memberships)]) }
+
+  var rows: List<List<Text>> = [["Member", "Covered"]]
+  for member, memberships in home.members { rows.push([member, describe(memberships)]) }
+  rows
+}
+
 fn describe(memberships: [Membership]) -> Text {
+  // Every period is shown, in the order given.
+  claim if memberships.is_empty() {
+    result == "never"
+  } else {
+    result == memberships.map(period).join(", ")
+  }
+
   if memberships.is_empty() { return "never" }
-  memberships
-    .map(span => match span.through {
-      some(last) => "{span.from} to {last}"
-      none => "from {span.from}"
-    })
-    .join(", ")
+  memberships.map(period).join(", ")
+}
+
+fn period(span: Membership) -> Text {
+  match span.through {
+    some(last) => "{span.from} to {last}"
+    none => "from {span.from}"
+  }
 }
 
 // The claims below say when each word is used, from what's been paid and not from what's left.
@@ -163,6 +179,33 @@ fn ceiling_left(network: Counters, member: Str) -> Text {
 
 // Lists each claim with its shares, in the order that they were counted.
 pub fn claims(home: Household) -> Text {
+  unicode.format_table(claim_rows(home), [
+    :left,
+    :left,
+    :left,
+    :right,
+    :right,
+    :right,
+    :right,
+    :right,
+  ])
+}
+
+fn claim_rows(home: Household) -> List<List<Text>> {
+  claim result.size == 1 + home.entries.size
+  claim every index, posted in home.entries {
+    result[1 + index] == [
+      "{posted.filed.date}",
+      posted.filed.member,
+      posted.filed.network,
+      money(posted.filed.amount),
+      money(posted.split.deductible),
+      money(posted.split.coinsurance),
+      money(posted.split.uncovered),
+      money(posted.split.insurer_pays),
+    ]
+  }
+
   var rows: List<List<Text>> = [
     ["Date", "Member", "Network", "Amount", "Deductible", "Coinsurance", "Uncovered", "Insurer"],
   ]
@@ -182,7 +225,7 @@ pub fn claims(home: Household) -> Text {
     ])
   }
 
-  unicode.format_table(rows, [:left, :left, :left, :right, :right, :right, :right, :right])
+  rows
 }
 
 // Shows each part that a claim would be split into, and who would pay it.
