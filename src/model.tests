@@ -1,70 +1,19 @@
-// Compares a Household with a model that keeps no counters, and charges a claim a cent at a time.
+// Compares a Household with the model in cent_model.tests.
 import time { Date }
+import ./cent_model { Bill, Charge, Draw, Model, Month, Person }
 import ./household { Claim, Household, Membership, Plan }
-import ./split { Remaining }
-import ./terms { Limit, Money, Percent, Terms }
-
-// Amounts are a few cents, so that a short list of claims crosses every threshold.
-type Cents = Int where 0 <= it <= 40
-type Month = Int where 1 <= it <= 4
-type Person = ann | bob | cal
-type Label = inside | outside
-
-data Bill { person: Person, month: Month, label: Label, cents: Cents }
-data Charge { bill: Bill, deductible: Int, total: Int }
-
-// Each threshold is drawn as a step up from those below it, so every draw is a valid plan.
-data Draw { base: Cents, family_step: Cents, ceiling_step: Cents?, percent: Percent }
-
-data Model { own_deductible: Int, family_deductible: Int, ceilings: (Int, Int)?, percent: Percent }
-
-fn Draw.model(self) -> Model {
-  Model {
-    own_deductible: @base,
-    family_deductible: @base + @family_step,
-    ceilings: @ceiling_step.map(step => (@base + step, @base + @family_step + step)),
-    percent: @percent,
-  }
-}
+import ./terms { Limit, Money, Terms }
 
 fn limit(own: Int, family: Int) -> Limit {
   Limit { individual: Money.units(own), family: Money.units(family) }
 }
 
-fn Model.terms(self) -> Terms {
+fn terms_of(model: Model) -> Terms {
   Terms {
-    deductible: limit(@own_deductible, @family_deductible),
-    coinsurance_percent: @percent,
-    ceiling: @ceilings.map(((own, family)) => limit(own, family)),
+    deductible: limit(model.own_deductible, model.family_deductible),
+    coinsurance_percent: model.percent,
+    ceiling: model.ceilings.map(((own, family)) => limit(own, family)),
   }
-}
-
-// Charges a covered bill. With no person, it's for someone who has no thresholds of their own.
-fn Model.charge(self, history: [Charge], label: Label, person: Person?, cents: Int) -> (Int, Int) {
-  family = history.filter(charge => charge.bill.label == label)
-  own = family.filter(charge => person == charge.bill.person)
-  var deductible = 0, total = 0, hundredths = 0
-  for _ in 0..cents {
-    if @ceilings is some((own_ceiling, family_ceiling)) {
-      if person is not none and own.sum(charge => charge.total) + total == own_ceiling { break }
-      if family.sum(charge => charge.total) + total == family_ceiling { break }
-    }
-
-    is_own_met =
-      person is not none and own.sum(charge => charge.deductible) + deductible == @own_deductible
-
-    is_family_met = family.sum(charge => charge.deductible) + deductible == @family_deductible
-    if is_own_met or is_family_met { hundredths += @percent } else { deductible += 1 }
-    total = deductible + (hundredths + 50) / 100
-  }
-
-  (deductible, total)
-}
-
-// What remains is what a claim larger than any threshold would cost at 100%.
-fn Model.remaining(self, history: [Charge], label: Label, person: Person?) -> Remaining {
-  (deductible, total) = Model { ..self, percent: 100 }.charge(history, label, person, 121)
-  Remaining { deductible: Money.units(deductible), ceiling: @ceilings.map(_ => Money.units(total)) }
 }
 
 fn first_of(month: Month) -> Date {
@@ -85,7 +34,8 @@ fn household_with(inside: Model, outside: Model) -> Household {
   members["ann"] = [Membership { from: first_of(1) }]
   members["bob"] = [Membership { from: first_of(1), through: first_of(2) }]
   members["cal"] = [Membership { from: first_of(2) }]
-  networks = Map<Text, Terms>.of_pairs([("inside", inside.terms()), ("outside", outside.terms())])
+  networks =
+    Map<Text, Terms>.of_pairs([("inside", terms_of(inside)), ("outside", terms_of(outside))])
   Household.new(Plan { from: first_of(1), through: first_of(4), networks }, members)
 }
 
