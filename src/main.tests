@@ -1,5 +1,7 @@
 // These tests run the real main on a simulated machine.
 import server/scenarios { CommandResult, run_command, write_file }
+import ./cent_model { Bill, Draw }
+import ./command_model { Case, preview_options, single_spaced }
 
 const plan_json: [u8] = embed "../example/plan.json"
 const household_json: [u8] = embed "../example/household.json"
@@ -193,5 +195,46 @@ test "a refused file exits with 1, and a missing one with 2" with scenarios {
     expect run_command("status plan x")
       == CommandResult { exit_code: 2, stderr: "deductibles: x: no such file or folder\n" }
     expect run_command("status plan").exit_code == 2
+  })
+}
+
+fn printed_by(command: Str) -> List<Text> {
+  result = run_command(command)
+  expect result.exit_code == 0 and result.stderr == ""
+  single_spaced(result.stdout)
+}
+
+fn check_commands(case: Case, next: Bill) {
+  write_file("plan", case.plan_json())
+  write_file("home", case.household_json())
+  expect printed_by("preview plan home {preview_options(next)}") == case.preview(next)
+  expect printed_by("status plan home") == case.status()
+  expect printed_by("claims plan home") == case.claims()
+}
+
+test "each command prints what the model does" (case: Case, next: Bill) with scenarios {
+  with_tool(() => check_commands(case, next))
+}
+
+// Drawn cases can miss a threshold that's met to the cent. Here a member's deductible is 3 cents
+// and their ceiling is 5, and the family's are 7 and 9.
+test "each command prints what the model does, on both sides of every threshold" with scenarios {
+  inside = Draw { base: 3, family_step: 4, ceiling_steps: (2, 2), percent: 50 }
+  outside = Draw { base: 1, family_step: 0, ceiling_steps: none, percent: 30 }
+  with_tool(() => {
+    for ann in [0, 2, 3, 4, 7] {
+      for bob in [0, 2, 3, 4, 7] {
+        for cal in [0, 1, 2, 7] {
+          bills: List<Bill> = [
+            Bill { person: :ann, month: 3, label: :inside, cents: ann },
+            Bill { person: :bob, month: 2, label: :inside, cents: bob },
+            Bill { person: :cal, month: 1, label: :inside, cents: cal },
+          ]
+
+          next = Bill { person: :cal, month: 4, label: :inside, cents: 10 }
+          check_commands(Case { inside, outside, bills }, next)
+        }
+      }
+    }
   })
 }
