@@ -58,6 +58,12 @@ pub fn covered(amount: Money, remaining: Remaining, percent: Percent) -> Split {
   claim if result.beyond_ceiling > 0 { remaining.ceiling == result.member_pays }
   claim result.coinsurance.units == exact_percentage(result.shared.units, percent)
 
+  // Where the ceiling cuts the sharing short, it does so at the nearest cent. Half a cent goes up.
+  claim if result.shared > 0 and result.beyond_ceiling > 0 {
+    excess = result.shared.units * percent - result.coinsurance.units * 100
+    0 - percent < 2 * excess <= percent
+  }
+
   // Without a ceiling, only the claim itself limits what the member pays.
   deductible = min(min(amount, remaining.deductible), remaining.ceiling else amount)
   rest = amount - deductible

@@ -44,6 +44,11 @@ test "a ceiling is met to the cent when the percentage doesn't divide it" {
   expect (split.shared, split.coinsurance, split.beyond_ceiling) == (333.33, 100, 666.67)
 }
 
+test "a cut at the ceiling that falls on half a cent goes up" {
+  split = covered(10, Remaining { deductible: 0, ceiling: 1.01 }, 40)
+  expect (split.shared, split.coinsurance, split.beyond_ceiling) == (2.53, 1.01, 7.47)
+}
+
 test "the largest amount is split without overflow" {
   largest = Money.units(Int.max_value())
   split = covered(largest, Remaining { deductible: 1, ceiling: largest }, each(0, 1, 99, 100))
