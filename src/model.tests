@@ -62,10 +62,10 @@ test "a household agrees with the model" (inside: Draw, outside: Draw, bills: Li
       expect shares.uncovered.units == bill.cents and shares.insurer_pays == 0
     }
 
-    network = home.networks[bill.label.name]
-    expect network.family_remaining() == model.remaining(history, bill.label, none)
+    label = bill.label.name
+    expect home.family_remaining(label) == model.remaining(history, bill.label, none)
     for person in Person.all {
-      expect network.remaining_for(person.name) == model.remaining(history, bill.label, person)
+      expect home.remaining_for(person.name, label) == model.remaining(history, bill.label, person)
     }
   }
 }
