@@ -1,6 +1,8 @@
 // Reads a plan and a household from JSON. Unknown names are refused, since a misspelled "ceiling"
 // or "through" would otherwise mean that there is none.
 
+must not panic
+
 import json { Json }
 import ./household { Claim, Household, Membership, Plan }
 

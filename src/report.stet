@@ -1,5 +1,7 @@
 // Writes a household's progress for someone at a help desk to read out.
 
+must not panic
+
 import printf
 import unicode
 import ./counters { Counters }
@@ -271,6 +273,7 @@ spec fn part_rows(name: Str, amount: Money, member_pays: Money) -> [List<Text>] 
 }
 
 fn add_part(edit rows: List<List<Text>>, name: Str, amount: Money, member_pays: Money) {
+  proved require member_pays <= amount
   claim rows == old rows + part_rows(name, amount, member_pays)
 
   if amount > 0 {
