@@ -13,6 +13,9 @@ The spec is a short brief. These are the choices that the owner may want to chan
   arrive, and not by date of service. So a late claim never changes an earlier claim's shares.
 - **When do the counters start again?** Here a plan is for one plan year, and a claim that's dated
   outside that year is refused, since another year's thresholds apply to it.
+- **Has a family met its deductible once every member has met their own?** Here only the family's
+  threshold decides. Two members who have each met 500.00 under a family deductible of 1,200.00 are
+  shown as "met", and the family as "200.00 left", though neither can be charged it.
 
 ## Rules that must always hold
 1. The member's and the insurer's shares add up to each claim exactly, and neither is negative.
@@ -21,10 +24,14 @@ The spec is a short brief. These are the choices that the owner may want to chan
 4. What a member has paid stays in the family's total after they leave.
 5. A claim counts only for its own member and network, and only if they were covered that day.
 6. A preview shows exactly what the claim would cost if it came next, and changes nothing.
+7. A household holds exactly its file's claims, and counts them in the order listed.
+8. What's reported as left is exact, and nothing is called "met" until the payments have reached it.
 
 ## Other rules
 - Amounts are whole cents, from 0 to 92,233,720,368,547,758.07. Coinsurance is a whole percentage.
 - Coinsurance is rounded once for each claim, to the nearest cent, and half a cent goes up.
+- Where a ceiling cuts a claim, the shared part is the amount whose percentage reaches the ceiling,
+  rounded in the same way.
 - There are no negative claims. To correct a claim, change it in the list, and all the shares are
   worked out again.
 - Claims have no ids, so one that's listed twice counts twice.
@@ -34,6 +41,8 @@ The spec is a short brief. These are the choices that the owner may want to chan
 - Once a ceiling is met, no more of the deductible is owed, even if that was never met.
 - Names and network labels have to match exactly. An unknown one is refused, and isn't treated as
   uncovered.
+- A claim with several faults is refused for its member first, then its network, then its date.
+- If a member's threshold and the family's are both met, `status` says "met" for that member.
 - One refused claim, or an unknown or repeated name in the JSON, refuses the whole file.
 - A plan is refused if an individual threshold is above the family's, or a ceiling is below its
   deductible.

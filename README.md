@@ -71,26 +71,63 @@ Import src/household.stet. [example/demo.stet](example/demo.stet) is a whole pro
 | `home.post(next)` | Splits a claim and counts it, or fails with a `Refusal` and changes nothing |
 | `home.preview(next)` | Gives the same answer, without counting the claim |
 | `home.remaining_for(member, label)` | The most that a member can still be charged in a network |
-| `home.family_remaining(label)` | The same for the whole family |
+| `home.family_remaining(label)` | The same for the whole family, by the family's thresholds alone |
 
 ## What's proved
-For every plan, household and sequence of claims that the library is given:
+**The library.** For every plan, household and sequence of claims that it's given:
 
 - The member's and the insurer's shares add up to each claim exactly, and neither is negative.
 - On a covered claim, the member pays what's left of the deductible and the plan's percentage of the
-  rest, up to what's left of the ceiling.
+  rest, up to what's left of the ceiling. A claim that crosses it is cut at the nearest cent.
 - Nobody pays more toward a deductible once their own or the family's is met.
 - In each network, a member's payments on covered claims never add up to more than their ceiling,
   nor the family's to more than the family's.
 - The family's counters are the sum of every covered claim's payments, so a departing member's stay
   in them. A member's counters are the sum of their own. A claim counts only in its own network, and
   only if its member was covered that day.
-- What's reported as remaining for a member is exact to the cent.
+- What's reported as remaining, for a member or for the whole family, is exact to the cent. No
+  covered claim is charged more than the family was told it had left, and what the family has left
+  never goes up.
 - A preview gives the same shares, or the same refusal, as posting the claim would.
-- A claim is refused only if its member or network is unknown, its date is outside the plan year, or
-  it could take the family's total past the largest amount. The library never panics.
+- A claim is refused exactly when its member or network is unknown, its date is outside the plan
+  year, or what the member owes would take the family's total past the largest amount. The reason
+  that's given is true of the claim.
 
-**Only tested:** what's reported as remaining for the whole family, which reason a refusal gives,
-reading the files, and all that the command prints. The library is also compared with a model that
-charges claims a cent at a time. **Checked at run time:** that amounts, dates and thresholds make
-sense, as they come in.
+**Reading the files.** These start from a file's bytes.
+
+- The plan that's read is the one that the JSON means, and any JSON that means a valid plan is
+  accepted.
+- The household that's read has that plan's year and terms, the file's members, and exactly the
+  file's claims, in the file's order.
+- Once its JSON has been read, a household is accepted if each claim has a known member and network
+  and a date in the plan year, and the claims together aren't above the largest amount.
+
+**The reports.** These stop at single lines and at the rows of each table.
+
+- In `status`, a threshold is called "met" when the payments have reached it, and not before. A
+  member's says "family met" when the family's has been reached and theirs hasn't. A deductible that a
+  ceiling has ended first says so, and isn't called "met". Otherwise the amount shown
+  is what remains.
+- Each member's row has their own amounts. Every period of membership is listed, or else "never".
+- `claims` has one row for each claim, in order, with that claim's shares.
+- `preview` has one row for each part that isn't empty, and then the total. The percentage that it
+  names is that of the claim's network, and is the one that's charged.
+
+The library, the reading of JSON and the reports never panic, short of running out of memory.
+
+### Only tested
+- Putting the lines and rows together: the headings, the columns, the top line of `status` and each
+  network's first line, and that every network's section has its own lines and all the members.
+- How an amount, a date or a period is written.
+- The command line, opening the files, printing, exit codes and the wording of errors.
+- Which reason is given for a claim that has several faults.
+- Which plans and memberships count as valid, such as that a ceiling may equal its deductible.
+
+The library is also compared with a model that charges claims a cent at a time. So is every word
+that the three commands print, on generated households of three, with two networks and small
+amounts.
+
+### Checked at run time
+That amounts, dates and thresholds make sense, as they come in. The command refuses a file that has
+a bad one. A caller of the library who builds one, such as a `Limit` whose amounts are swapped,
+panics there.
