@@ -1,7 +1,6 @@
 // Uses the library without the command or its files.
 import time { Date }
-import /src/household { Claim, Household, Membership, Plan }
-import /src/terms { Limit, Terms }
+import deductibles { Claim, Household, Limit, Membership, Plan, Terms }
 
 fn day(text: Str) -> Date { Date.read(text) else panic("not a date") }
 

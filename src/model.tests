@@ -1,8 +1,8 @@
-// Compares a Household with the model in cent_model.tests.
+// Compares a Household with the model in cent_model.tests. It imports the library by name, so it
+// sees only what a caller does.
 import time { Date }
+import deductibles { Claim, Household, Limit, Membership, Money, Plan, Terms }
 import ./cent_model { Bill, Charge, Draw, Model, Month, Person }
-import ./household { Claim, Household, Membership, Plan }
-import ./terms { Limit, Money, Terms }
 
 fn limit(own: Int, family: Int) -> Limit {
   Limit { individual: Money.units(own), family: Money.units(family) }
