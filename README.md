@@ -9,9 +9,10 @@ deductible is met. Then they pay a percentage, until their own or the family's c
 insurer pays the rest. NOTES.md lists the choices that were made where the spec is silent.
 
 ## The command
-`stet build` writes the program to tmp/main. It only reads its two files.
+`stet build src/deductibles/main.stet` writes the program to tmp/deductibles. It only reads its two
+files.
 
-    $ tmp/main status example/plan.json example/household.json
+    $ tmp/deductibles status example/plan.json example/household.json
     Plan year 2027-01-01 to 2027-12-31, 5 claims
 
     Member  Covered
@@ -38,7 +39,7 @@ insurer pays the rest. NOTES.md lists the choices that were made where the spec 
 "Left" is the most that someone can still be charged. So Cal has 150.00 of the deductible left and
 not 400.00, because the family's will be met first.
 
-    $ tmp/main preview example/plan.json example/household.json \
+    $ tmp/deductibles preview example/plan.json example/household.json \
         --member Cal --date 2027-09-01 --network in --amount 9000
     Part                  Amount  Member pays  Insurer pays
     Deductible            150.00       150.00          0.00
@@ -46,7 +47,7 @@ not 400.00, because the family's will be met first.
     Beyond the ceiling  2,350.00         0.00      2,350.00
     Total               9,000.00     1,450.00      7,550.00
 
-`tmp/main claims example/plan.json example/household.json` lists how each claim was split.
+`tmp/deductibles claims example/plan.json example/household.json` lists how each claim was split.
 
 It exits with 1 if a plan, a household or a claim is refused, and with 2 for a wrong command line or
 a file that can't be read.
@@ -63,7 +64,9 @@ Both are JSON. Start from [example/plan.json](example/plan.json) and
   on any other day is uncovered: the member pays it all, and it counts toward nothing.
 
 ## The library
-Import src/household.stet. [example/demo.stet](example/demo.stet) is a whole program that uses it.
+In your own project, run `stet add DIR benefits/deductibles`, where DIR is this folder, and write
+`import benefits/deductibles`. [deductibles.stet](deductibles.stet) lists its types, and
+[example/demo.stet](example/demo.stet) is a whole program that uses it.
 
 | Call | What it does |
 |-|-|

@@ -1,6 +1,6 @@
 // Uses the library without the command or its files.
-import time { Date }
 import deductibles { Claim, Household, Limit, Membership, Plan, Terms }
+import time { Date }
 
 fn day(text: Str) -> Date { Date.read(text) else panic("not a date") }
 

@@ -110,7 +110,7 @@ fn remaining_within(deductible: Money, ceiling: Money?) -> Remaining {
 }
 
 // Splits the member's next covered claim, without counting it.
-pub fn Counters.preview(self, member: Str, amount: Money) -> Split {
+pub fn Counters.preview(self, member: Str, amount: Money) -> Split fails TotalTooLarge {
   claim if succeeds {
     result.adds_up_to(amount)
       and result.follows(amount, @remaining_for(member), @terms.coinsurance_percent)
@@ -138,7 +138,7 @@ pub spec fn Counters.would_overflow(self, member: Str, amount: Money) -> Bool {
 }
 
 // Splits the member's next covered claim, and counts what they pay.
-pub fn Counters.add(edit self, member: Str, amount: Money) -> Split {
+pub fn Counters.add(edit self, member: Str, amount: Money) -> Split fails TotalTooLarge {
   claim @terms == old @terms
   claim if fails { identical(self, old self) }
   claim if succeeds {

@@ -1,4 +1,4 @@
-// Folds a household's claims for one plan year. This is the module that callers start from.
+// Folds a household's claims for one plan year.
 
 must not panic
 
@@ -123,7 +123,7 @@ pub fn Household.covers(self, member: Str, date: Date) -> Bool {
 }
 
 // The most that a member can still be charged in a network, by their own and the family's limits.
-pub fn Household.remaining_for(self, member: Str, label: Str) -> Remaining {
+pub fn Household.remaining_for(self, member: Str, label: Str) -> Remaining fails Refusal {
   claim succeeds == (@members.has(member) and @networks.has(label))
   claim if succeeds { result == @networks[label].remaining_for(member) }
   claim if fails {
@@ -136,7 +136,7 @@ pub fn Household.remaining_for(self, member: Str, label: Str) -> Remaining {
 }
 
 // The most that the whole family can still be charged in a network, by the family's limits alone.
-pub fn Household.family_remaining(self, label: Str) -> Remaining {
+pub fn Household.family_remaining(self, label: Str) -> Remaining fails Refusal {
   claim if @networks.has(label) { succeeds } else { fails :unknown_network }
 
   // It's exact for the claims that were posted, and not just for the counters.
@@ -173,7 +173,7 @@ pub spec fn Household.has_reason(self, next: Claim, reason: Refusal) -> Bool {
 }
 
 // Returns what `post` would, and changes nothing.
-pub fn Household.preview(self, next: Claim) -> Split {
+pub fn Household.preview(self, next: Claim) -> Split fails Refusal {
   spec is_valid =
     @members.has(next.member) and @networks.has(next.network) and @from <= next.date <= @through
 
@@ -200,7 +200,7 @@ pub fn Household.preview(self, next: Claim) -> Split {
 }
 
 // Splits a claim, and counts what the member pays toward their own and the family's thresholds.
-pub fn Household.post(edit self, next: Claim) -> Split {
+pub fn Household.post(edit self, next: Claim) -> Split fails Refusal {
   claim if fails { identical(self, old self) }
   claim if fails Refusal(reason) { (old self).has_reason(next, reason) }
   claim if succeeds {

@@ -1,7 +1,7 @@
 // Compares a Household with the model in cent_model.tests. It imports the library by name, so it
 // sees only what a caller does.
-import time { Date }
 import deductibles { Claim, Household, Limit, Membership, Money, Plan, Terms }
+import time { Date }
 import ./cent_model { Bill, Charge, Draw, Model, Month, Person }
 
 fn limit(own: Int, family: Int) -> Limit {

@@ -1,7 +1,11 @@
 #!/bin/sh
 # Runs each command on far more members and claims than a household has, and checks the totals.
 set -eu
-cp "$(dirname "$0")/../example/plan.json" .
+scratch=$(mktemp -d)
+trap 'rm -rf "$scratch"' EXIT
+cp example/plan.json "$scratch"
+cd "$scratch"
+
 members=10000
 claims=${CLAIMS:-200000}
 

@@ -1,10 +1,10 @@
 // These tests run the real main on a simulated machine.
 import server/scenarios { CommandResult, run_command, write_file }
-import ./cent_model { Bill, Draw }
-import ./command_model { Case, preview_options, single_spaced }
+import ../cent_model { Bill, Draw }
+import ../command_model { Case, preview_options, single_spaced }
 
-const plan_json: [u8] = embed "../example/plan.json"
-const household_json: [u8] = embed "../example/household.json"
+const plan_json: [u8] = embed "../../example/plan.json"
+const household_json: [u8] = embed "../../example/household.json"
 
 // The machine starts with the example, in the files "plan" and "home".
 fn with_tool(scene: fn()) {

@@ -3,9 +3,9 @@
 import cli
 import io
 import system
-import ./household { Claim, Household }
-import ./input
-import ./report
+import ../household { Claim, Household }
+import ../input
+import ../report
 
 // Tracks a household's progress toward its deductibles and spending ceilings.
 type Command =
