@@ -175,6 +175,18 @@ test "a preview of a bad claim is refused" with scenarios {
   })
 }
 
+test "a preview that gives an option twice is refused" with scenarios {
+  (name, value) =
+    each(("member", "Ann"), ("date", "2027-01-01"), ("network", "out"), ("amount", "1"))
+
+  with_tool(() => {
+    expect run_command("{preview} --{name} {value}") == CommandResult {
+      exit_code: 2,
+      stderr: "deductibles: --{name} was given twice (see --help)\n",
+    }
+  })
+}
+
 test "a name can't send control characters to the terminal" with scenarios {
   with_tool(() => {
     write_file("plan", plan_json.replace(`"out"`, `"o\u001b[2J"`))
