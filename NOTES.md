@@ -44,5 +44,6 @@ The spec is a short brief. These are the choices that the owner may want to chan
 - A claim with several faults is refused for its member first, then its network, then its date.
 - If a member's threshold and the family's are both met, `status` says "met" for that member.
 - One refused claim, or an unknown or repeated name in the JSON, refuses the whole file.
+- An option that's given twice is a wrong command line, and neither value is used.
 - A plan is refused if an individual threshold is above the family's, or a ceiling is below its
   deductible.

@@ -42,7 +42,7 @@ fn answer(command: Command) -> Text {
 }
 
 fn main() -> u8 {
-  command = cli.read<Command>("deductibles") catch e { return cli.report(e) }
+  command = cli.read<Command>("deductibles", reject_repeats: true) catch e { return cli.report(e) }
   text = answer(command) catch failure {
     return io.report(failure.exit_code, "deductibles: {system.unquoted_line(failure.message)}")
   }
