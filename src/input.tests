@@ -61,6 +61,25 @@ test "a misspelled or repeated name is refused" {
   expect problem_after(`"Cal": [`, `"Ann": [`) == "members.Ann: appears twice"
 }
 
+// The claims on reading would all hold if one of these were given a default.
+test "a field that decides what's owed can't be left out" {
+  (field, path) = each(
+    (`"from": "2027-01-01",`, "from"),
+    (`"through": "2027-12-31",`, "through"),
+    (`"deductible": {"individual": 500, "family": 1200},`, "networks.in.deductible"),
+    (`"individual": 500, `, "networks.in.deductible.individual"),
+    (`, "family": 4000`, "networks.in.ceiling.family"),
+    (`"coinsurance_percent": 20,`, "networks.in.coinsurance_percent"),
+    (`"from": "2027-02-10"`, "members.Cal[0].from"),
+    (`"member": "Ann", `, "claims[1].member"),
+    (`"date": "2027-03-02", `, "claims[1].date"),
+    (`"network": "out", `, "claims[2].network"),
+    (`, "amount": 450`, "claims[0].amount"),
+  )
+
+  expect problem_after(field, "") == "{path}: is needed"
+}
+
 test "an amount is whole cents, and isn't negative" {
   expect problem_after("320.50", "-320.50") == "claims[2].amount: can't be negative"
   expect problem_after("320.50", "320.505")
