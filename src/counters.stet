@@ -116,6 +116,11 @@ pub fn Counters.preview(self, member: Str, amount: Money) -> Split fails TotalTo
       and result.follows(amount, @remaining_for(member), @terms.coinsurance_percent)
   }
 
+  // The claim is cut just where `covered` cuts it, so that function's claims hold here too.
+  claim if succeeds {
+    result == split.covered(amount, @remaining_for(member), @terms.coinsurance_percent)
+  }
+
   // Nobody pays toward a deductible once their own or the family's is met.
   spec is_met = @paid_by(member).deductible >= @terms.deductible.individual
     or @family.deductible >= @terms.deductible.family

@@ -58,6 +58,9 @@ pub fn covered(amount: Money, remaining: Remaining, percent: Percent) -> Split {
   claim if result.beyond_ceiling > 0 { remaining.ceiling == result.member_pays }
   claim result.coinsurance.units == exact_percentage(result.shared.units, percent)
 
+  // Nothing is shared once the ceiling is met, even if the member's part of it would be nothing.
+  claim if remaining.ceiling == result.deductible { result.shared == 0 }
+
   // Where the ceiling cuts the sharing short, it does so at the nearest cent. Half a cent goes up.
   claim if result.shared > 0 and result.beyond_ceiling > 0 {
     excess = result.shared.units * percent - result.coinsurance.units * 100
