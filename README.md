@@ -49,8 +49,8 @@ not 400.00, because the family's will be met first.
 
 `tmp/deductibles claims example/plan.json example/household.json` lists how each claim was split.
 
-It exits with 1 if a plan, a household or a claim is refused, and with 2 for a wrong command line or
-a file that can't be read.
+It exits with 1 if a plan, a household or a claim is refused, with 2 for a wrong command line or a
+file that can't be read, and with 101 if its output can't be written.
 
 ### The files
 Both are JSON. Start from [example/plan.json](example/plan.json) and

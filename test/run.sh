@@ -13,3 +13,9 @@ code=0
 "$PROGRAM" status plan.json missing.json 2> err || code=$?
 [ "$code" = 2 ]
 grep -qF 'no such file or folder' err
+
+# A report that was lost doesn't pass for one that was printed.
+code=0
+"$PROGRAM" status plan.json household.json >&- 2> err || code=$?
+[ "$code" = 101 ]
+grep -qF "couldn't write its standard output" err
