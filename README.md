@@ -36,8 +36,10 @@ files.
     Bob                0.00  1,000.00        0.00       no ceiling
     Cal              320.50    679.50      320.50       no ceiling
 
-"Left" is the most that someone can still be charged. So Cal has 150.00 of the deductible left and
-not 400.00, because the family's will be met first.
+"Left" is the most that someone can still be charged on covered claims. So Cal has 150.00 of the
+deductible left and not 400.00, because the family's will be met first. Bob's amounts apply only to
+claims that are dated while he was a member. The family's lines go by the family's thresholds alone,
+so they can show an amount left even when every member has met their own.
 
     $ tmp/deductibles preview example/plan.json example/household.json \
         --member Cal --date 2027-09-01 --network in --amount 9000
@@ -73,8 +75,11 @@ In your own project, run `stet add DIR benefits/deductibles`, where DIR is this 
 | `Household.new(plan, members)` | Starts a plan year with nothing paid |
 | `home.post(next)` | Splits a claim and counts it, or fails with a `Refusal` and changes nothing |
 | `home.preview(next)` | Gives the same answer, without counting the claim |
-| `home.remaining_for(member, label)` | The most that a member can still be charged in a network |
+| `home.remaining_for(member, label)` | The most that a member can still be charged on covered claims in a network |
 | `home.family_remaining(label)` | The same for the whole family, by the family's thresholds alone |
+
+To read a `Plan` from JSON, use `json.decode_strict`. `json.decode` skips a misspelled `ceiling`,
+which leaves the network with none.
 
 ## What's proved
 **The library.** For every plan, household and sequence of claims that it's given:
@@ -125,6 +130,8 @@ The library, the reading of JSON and the reports never panic, short of running o
 - The command line, opening the files, printing, exit codes and the wording of errors.
 - Which reason is given for a claim that has several faults.
 - Which plans and memberships count as valid, such as that a ceiling may equal its deductible.
+- What the files' fields are called, and which of them can't be left out.
+- That another project can add and import the library.
 
 The library is also compared with a model that charges claims a cent at a time. So is every word
 that the three commands print, on generated households of three, with two networks and small

@@ -122,7 +122,8 @@ pub fn Household.covers(self, member: Str, date: Date) -> Bool {
   memberships.any(span => span.from <= date <= (span.through else date))
 }
 
-// The most that a member can still be charged in a network, by their own and the family's limits.
+// The most that a member can still be charged on covered claims in a network, by their own and the
+// family's limits. It doesn't say whether they're still a member, which `covers` does.
 pub fn Household.remaining_for(self, member: Str, label: Str) -> Remaining fails Refusal {
   claim succeeds == (@members.has(member) and @networks.has(label))
   claim if succeeds { result == @networks[label].remaining_for(member) }
@@ -135,7 +136,8 @@ pub fn Household.remaining_for(self, member: Str, label: Str) -> Remaining fails
   network.remaining_for(member)
 }
 
-// The most that the whole family can still be charged in a network, by the family's limits alone.
+// The most that the whole family can still be charged on covered claims in a network, by the
+// family's limits alone.
 pub fn Household.family_remaining(self, label: Str) -> Remaining fails Refusal {
   claim if @networks.has(label) { succeeds } else { fails :unknown_network }
 
