@@ -61,6 +61,9 @@ Both are JSON. Start from [example/plan.json](example/plan.json) and
 - **A plan** has the first and last days of its year, and terms for each network label. `ceiling`
   includes the deductible, and is left out if there is none. If a plan has only a family threshold,
   give `individual` the same amount.
+- **A plan year** lasts from one day to twelve months, even a first one. `through` has to come before
+  the first anniversary of `from`, and the anniversary of 29 February is 1 March. So to renew a plan,
+  change both dates.
 - **A household** has each member's periods of membership, and the claims in the order that they
   count. `from` and `through` are both covered days, and a current member has no `through`. A claim
   on any other day is uncovered: the member pays it all, and it counts toward nothing.
@@ -139,5 +142,5 @@ amounts.
 
 ### Checked at run time
 That amounts, dates and thresholds make sense, as they come in. The command refuses a file that has
-a bad one. A caller of the library who builds one, such as a `Limit` whose amounts are swapped,
-panics there.
+a bad one. A caller of the library who builds one, such as a `Limit` whose amounts are swapped or
+a `Plan` that's longer than a year, panics there. One who needs a failure reads it as JSON.

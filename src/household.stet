@@ -10,7 +10,9 @@ import ./terms { Money, Terms }
 
 // One year of a plan, with the terms for each network label.
 pub data Plan { from: Date, through: Date, networks: Map<Text, Terms> }
-  where from <= through, "the plan year ends before it starts"
+  where from <= through, "the plan year ends before it starts",
+    // A longer one is most likely a renewal that kept `from`, so last year's claims would count.
+    from.months_until(through) < 12, "the plan year is longer than a year"
 
 pub Plan is Json
 

@@ -53,6 +53,42 @@ test "a plan year or a membership may last one day, and a household may have no 
   expect home.covers("Ann", plan.through) and home.entries.is_empty()
 }
 
+fn problem_with_year(from: Str, through: Str) -> Text {
+  source = "\{\"from\": \"{from}\", \"through\": \"{through}\", \"networks\": \{}}"
+  _ = read_plan(source) catch e { return e.text() }
+  "accepted"
+}
+
+test "a plan year may last until the day before its anniversary" {
+  (from, through) = each(
+    ("2027-07-01", "2028-06-30"),
+    ("2027-03-01", "2028-02-29"),
+    ("2028-02-29", "2029-02-28"),
+    ("2027-05-05", "2027-05-05"),
+    ("2027-01-31", "2028-01-30"),
+    ("0000-01-01", "0000-12-31"),
+    ("9999-01-01", "9999-12-31"),  // Its anniversary is past the last date that can be written.
+  )
+
+  expect problem_with_year(from, through) == "accepted"
+}
+
+test "a plan year that reaches its anniversary is refused" {
+  (from, through) = each(
+    ("2027-01-01", "2028-01-01"),
+    ("2027-02-28", "2028-02-28"),
+    ("2028-02-29", "2029-03-01"),
+    ("2027-12-31", "2029-01-01"),
+    ("0000-01-01", "9999-12-31"),
+  )
+
+  expect problem_with_year(from, through) == "the plan year is longer than a year"
+}
+
+test "a plan year that ends years before it starts isn't called too long" {
+  expect problem_with_year("2027-12-31", "2024-01-01") == "the plan year ends before it starts"
+}
+
 test "a misspelled or repeated name is refused" {
   expect problem_after(`"ceiling"`, `"cieling"`).starts_with("networks.in.cieling: ")
   expect problem_after(`"through": "2027-06`, `"thru": "2027-06`)

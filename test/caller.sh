@@ -16,3 +16,12 @@ diff - printed <<END
 The family has 350.00 of its deductible left.
 Ann would pay 480.00, and the insurer 520.00.
 END
+
+# A caller can't build a plan whose year is too long.
+sed 's|2027-12-31|2028-01-01|' src/main.stet > too_long
+mv too_long src/main.stet
+code=0
+stet run > printed 2> err || code=$?
+[ "$code" = 101 ]
+[ ! -s printed ]
+grep -qF "The value doesn't meet its type's \`where\` clause." err

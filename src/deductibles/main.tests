@@ -210,6 +210,16 @@ test "a refused file exits with 1, and a missing one with 2" with scenarios {
   })
 }
 
+test "every command refuses a plan that was renewed without moving its start" with scenarios {
+  with_tool(() => {
+    write_file("plan", plan_json.replace("2027-01-01", "2026-01-01"))
+    expect run_command(each("status plan home", "claims plan home", preview)) == CommandResult {
+      exit_code: 1,
+      stderr: "deductibles: plan: the plan year is longer than a year\n",
+    }
+  })
+}
+
 fn printed_by(command: Str) -> List<Text> {
   result = run_command(command)
   expect result.exit_code == 0 and result.stderr == ""
