@@ -38,8 +38,15 @@ files.
 
 "Left" is the most that someone can still be charged on covered claims. So Cal has 150.00 of the
 deductible left and not 400.00, because the family's will be met first. Bob's amounts apply only to
-claims that are dated while he was a member. The family's lines go by the family's thresholds alone,
-so they can show an amount left even when every member has met their own.
+claims that are dated while he was a member.
+
+The family's lines go by the family's thresholds, so one can show an amount that only someone who
+joins would owe. It then says so:
+
+    Family deductible: 200.00 left (1,000.00 of 1,200.00 paid), but every member has met their own
+
+"Every member" means those who are covered on at least one day of the plan year. If there are none,
+nothing is added.
 
     $ tmp/deductibles preview example/plan.json example/household.json \
         --member Cal --date 2027-09-01 --network in --amount 9000

@@ -3,7 +3,9 @@
 // that check how columns line up.
 import ./cent_model { Bill, Charge, Draw, Label, Model, Month, Person }
 
-pub data Period { from: Month, through: Month? } where from <= (through else from)
+// A period can also start or end in the month before the plan year, or in the one after it.
+pub type PeriodMonth = Int where 0 <= it <= 5
+pub data Period { from: PeriodMonth, through: PeriodMonth? } where from <= (through else from)
 pub type Periods = List<Period> where it.size <= 3
 
 // Most claims would be uncovered if everyone's periods were drawn.
@@ -21,7 +23,10 @@ pub fn single_spaced(text: Str) -> List<Text> {
   text.lines().map(line => line.words().list().join(" "))
 }
 
-fn date(month: Month) -> Text { "2027-0{month}-01" }
+fn date(month: PeriodMonth) -> Text {
+  if month == 0 { "2026-12-01" } else { "2027-0{month}-01" }
+}
+
 fn dollars(cents: Int) -> Text { "{cents / 100}.{(cents % 100).zero_pad(2)}" }
 fn quoted(text: Str) -> Text { "\"{text}\"" }
 
@@ -84,10 +89,13 @@ pub fn Case.household_json(self) -> Text {
   object([("members", object(members)), ("claims", "[{@bills.map(bill_json).join(", ")}]")])
 }
 
+fn Case.covers(self, person: Person, month: Month) -> Bool {
+  @periods(person).any(period => period.from <= month <= (period.through else 4))
+}
+
 // This is none if the bill isn't covered.
 fn Case.charge(self, history: [Charge], bill: Bill) -> Charge? {
-  periods = @periods(bill.person)
-  if not periods.any(period => period.from <= bill.month <= (period.through else 4)) { return none }
+  if not @covers(bill.person, bill.month) { return none }
   (deductible, total) = @model(bill.label).charge(history, bill.label, bill.person, bill.cents)
   Charge { bill, deductible, total }
 }
@@ -121,11 +129,13 @@ pub fn Case.status(self) -> List<Text> {
     lines.push(if spans.is_empty() { "{person} never" } else { "{person} {spans.join(", ")}" })
   }
 
+  months: List<Month> = [1, 2, 3, 4]
+  counted = Person.all.filter(person => months.any(month => @covers(person, month)))
   for label in @labels() {
     model = @model(label)
     charges = @history(@bills.size).filter(charge => charge.bill.label == label)
     lines.append(["", "Network {label}, {model.percent}% coinsurance"])
-    lines.append(family_lines(model, charges, label))
+    lines.append(family_lines(model, charges, label, counted))
     lines.push("Member Deductible paid Left Total paid Left to ceiling")
     for person in Person.all { lines.push(member_line(model, charges, label, person)) }
   }
@@ -133,28 +143,38 @@ pub fn Case.status(self) -> List<Text> {
   lines
 }
 
-fn family_lines(model: Model, charges: [Charge], label: Label) -> List<Text> {
+// What a family line ends with, given each counted member's payments and their threshold.
+fn ending(payments: [Int], own: Int) -> Str {
+  lowest = payments.min() else return ""
+  if lowest >= own { ", but every member has met their own" } else { "" }
+}
+
+fn family_lines(model: Model, charges: [Charge], label: Label, counted: [Person]) -> List<Text> {
+  by_member = counted.map(person => charges.filter(charge => charge.bill.person == person))
   deductible = charges.sum(charge => charge.deductible)
   total = charges.sum(charge => charge.total)
   left = model.remaining(charges, label, none).deductible.units
-  state: Text = if deductible == model.family_deductible {
-    "met"
+  progress = "({dollars(deductible)} of {dollars(model.family_deductible)} paid)"
+  state = if deductible == model.family_deductible {
+    "met {progress}"
   } else if model.ceilings?.1 == total {
-    "not met, but the ceiling is"
+    "not met, but the ceiling is {progress}"
   } else {
-    "{dollars(left)} left"
+    payments = by_member.map(own => own.sum(charge => charge.deductible))
+    "{dollars(left)} left {progress}{ending(payments, model.own_deductible)}"
   }
 
   ceiling = match model.ceilings {
     none => "none ({dollars(total)} paid)"
     some((_, most)) if total == most => "met ({dollars(most)} of {dollars(most)} paid)"
-    some((_, most)) => "{dollars(most - total)} left ({dollars(total)} of {dollars(most)} paid)"
+    some((own_ceiling, most)) => {
+      payments = by_member.map(own => own.sum(charge => charge.total))
+      "{dollars(most - total)} left ({dollars(total)} of {dollars(most)} paid)"
+        + ending(payments, own_ceiling)
+    }
   }
 
-  [
-    "Family deductible: {state} ({dollars(deductible)} of {dollars(model.family_deductible)} paid)",
-    "Family ceiling: {ceiling}",
-  ]
+  ["Family deductible: {state}", "Family ceiling: {ceiling}"]
 }
 
 fn member_line(model: Model, charges: [Charge], label: Label, person: Person) -> Text {

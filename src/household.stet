@@ -124,6 +124,14 @@ pub fn Household.covers(self, member: Str, date: Date) -> Bool {
   memberships.any(span => span.from <= date <= (span.through else date))
 }
 
+// The members who are covered on at least one day of the plan year. That includes those who have
+// left during it, since a late claim can still be charged to them.
+internal fn Household.members_in_year(self) -> List<Text> {
+  @members.keys().filter(member => {
+    @members[member].any(span => span.from <= @through and @from <= (span.through else @through))
+  })
+}
+
 // The most that a member can still be charged on covered claims in a network, by their own and the
 // family's limits. It doesn't say whether they're still a member, which `covers` does.
 pub fn Household.remaining_for(self, member: Str, label: Str) -> Remaining fails Refusal {

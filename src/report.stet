@@ -13,11 +13,12 @@ pub fn status(home: Household) -> Text {
   count = home.entries.size.with_noun("claim", "claims")
   var text = "Plan year {home.from} to {home.through}, {count}\n\n"
   text.add(unicode.format_table(coverage_rows(home), []))
+  counted = home.members_in_year()
   for label, network in home.networks {
     text.add("\nNetwork {printf.replace_control_chars(label)}, ")
     text.add("{network.terms.coinsurance_percent}% coinsurance\n")
-    text.add("Family deductible: {family_deductible(network)}\n")
-    text.add("Family ceiling: {family_ceiling(network)}\n")
+    text.add("Family deductible: {family_deductible(network, counted)}\n")
+    text.add("Family ceiling: {family_ceiling(network, counted)}\n")
     progress = member_rows(network, home.members.keys())
     text.add(unicode.format_table(progress, [:left, :right, :right, :right, :right]))
   }
@@ -70,9 +71,15 @@ spec fn is_family_ceiling_met(network: Counters) -> Bool {
   network.terms.ceiling is some(limit) and network.family.total >= limit.family
 }
 
-fn family_deductible(network: Counters) -> Text {
+const all_met_ending = ", but every member has met their own"
+
+// `counted` is the members who could be charged what the family has left.
+fn family_deductible(network: Counters, counted: [Text]) -> Text {
   spec progress =
     "({money(network.family.deductible)} of {money(network.terms.deductible.family)} paid)"
+
+  spec has_ending = counted.size > 0
+    and every member in counted { is_own_deductible_met(network, member) }
 
   claim if is_family_deductible_met(network) {
     result == "met {progress}"
@@ -80,29 +87,38 @@ fn family_deductible(network: Counters) -> Text {
     result == "not met, but the ceiling is {progress}"
   } else {
     quoted = network.family_remaining().deductible
-    quoted > 0 and result == "{money(quoted)} left {progress}"
+    line = "{money(quoted)} left {progress}"
+    quoted > 0 and result == if has_ending { "{line}{all_met_ending}" } else { line }
   }
 
   paid = network.family.deductible
   limit = network.terms.deductible.family
   left = network.family_remaining().deductible
   state = if left == 0 and paid < limit { "not met, but the ceiling is" } else { left_or_met(left) }
-  "{state} ({money(paid)} of {money(limit)} paid)"
+  own_limit = network.terms.deductible.individual
+  ending = ending_for(left, counted, member => network.paid_by(member).deductible == own_limit)
+  "{state} ({money(paid)} of {money(limit)} paid){ending}"
 }
 
-fn family_ceiling(network: Counters) -> Text {
+fn family_ceiling(network: Counters, counted: [Text]) -> Text {
   spec total = network.family.total
+  spec has_ending = counted.size > 0
+    and every member in counted { is_own_ceiling_met(network, member) }
+
   claim match network.terms.ceiling {
     none => result == "none ({money(total)} paid)"
     some(most) if total >= most.family =>
       result == "met ({money(total)} of {money(most.family)} paid)"
-    some(most) =>
-      result == "{money(most.family - total)} left ({money(total)} of {money(most.family)} paid)"
+    some(most) => {
+      line = "{money(most.family - total)} left ({money(total)} of {money(most.family)} paid)"
+      result == if has_ending { "{line}{all_met_ending}" } else { line }
+    }
   }
 
   paid = money(network.family.total)
   if network.terms.ceiling is some(limit) and network.family_remaining().ceiling is some(left) {
-    return "{left_or_met(left)} ({paid} of {money(limit.family)} paid)"
+    ending = ending_for(left, counted, member => network.paid_by(member).total == limit.individual)
+    return "{left_or_met(left)} ({paid} of {money(limit.family)} paid){ending}"
   }
 
   "none ({paid} paid)"
@@ -110,6 +126,12 @@ fn family_ceiling(network: Counters) -> Text {
 
 fn left_or_met(left: Money) -> Text {
   if left == 0 { "met" } else { "{money(left)} left" }
+}
+
+// An amount that no member can be charged isn't called met, since someone who joins would owe it.
+fn ending_for(left: Money, counted: [Text], has_met_own: fn(Str) -> Bool) -> Str {
+  is_all_met = not counted.is_empty() and counted.all(member => has_met_own(member))
+  if left > 0 and is_all_met { all_met_ending } else { "" }
 }
 
 fn member_rows(network: Counters, members: [Text]) -> List<List<Text>> {
