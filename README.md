@@ -103,6 +103,8 @@ which leaves the network with none.
 - The family's counters are the sum of every covered claim's payments, so a departing member's stay
   in them. A member's counters are the sum of their own. A claim counts only in its own network, and
   only if its member was covered that day.
+- No two claims that are dated twelve months or more apart count toward the same threshold. A plan
+  year is too long exactly when it reaches its first anniversary.
 - What's reported as remaining, for a member or for the whole family, is exact to the cent. No
   covered claim is charged more than the family was told it had left, and what the family has left
   never goes up.
@@ -139,7 +141,8 @@ The library, the reading of JSON and the reports never panic, short of running o
 - How an amount, a date or a period is written.
 - The command line, opening the files, printing, exit codes and the wording of errors.
 - Which reason is given for a claim that has several faults.
-- Which plans and memberships count as valid, such as that a ceiling may equal its deductible.
+- Which plans and memberships count as valid, such as that a ceiling may equal its deductible. Only
+  the longest plan year is proved.
 - What the files' fields are called, and which of them can't be left out.
 - That another project can add and import the library.
 

@@ -12,9 +12,28 @@ import ./terms { Money, Terms }
 pub data Plan { from: Date, through: Date, networks: Map<Text, Terms> }
   where from <= through, "the plan year ends before it starts",
     // A longer one is most likely a renewal that kept `from`, so last year's claims would count.
-    from.months_until(through) < 12, "the plan year is longer than a year"
+    is_within_a_year(from, through), "the plan year is longer than a year"
 
 pub Plan is Json
+
+fn is_within_a_year(from: Date, through: Date) -> Bool {
+  claim result == is_before_anniversary(through, from)
+
+  from.months_until(through) < 12
+}
+
+// Whether `date` comes before the first anniversary of `start`. That of 29 February is 1 March.
+spec fn is_before_anniversary(date: Date, start: Date) -> Bool {
+  (month, day) = if start.month == 2 and start.day == 29 {
+    (3, 1)
+  } else {
+    (start.month, start.day)
+  }
+
+  date.year <= start.year
+    or date.year == start.year + 1
+      and (date.month < month or date.month == month and date.day < day)
+}
 
 // A time when someone is a member. Both of its days are included.
 pub data Membership { from: Date, through: Date? = none }
@@ -40,6 +59,7 @@ pub type Household {
   pub readonly networks: Map<Text, Counters>,
   pub readonly entries: List<Entry> = [],  // in the order that they were posted
 }
+  claim @from <= @through and is_before_anniversary(@through, @from)
   claim every entry in @entries { entry.split.adds_up_to(entry.filed.amount) }
   claim every entry in @entries { @networks.has(entry.filed.network) }
 
@@ -102,6 +122,13 @@ pub proof fn no_threshold_is_passed(home: Household, member: Text, label: Text) 
   claim if limits.ceiling is some(ceiling) {
     home.spending_by(member, label) <= ceiling.individual.units
       and home.entries.sum(entry => entry.spending_in(label)) <= ceiling.family.units
+  }
+}
+
+// Only a household's entries count toward its thresholds, and no two are twelve months apart.
+pub proof fn no_claims_are_a_year_apart(home: Household) {
+  claim every one in home.entries {
+    every other in home.entries { is_before_anniversary(other.filed.date, one.filed.date) }
   }
 }
 
