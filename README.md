@@ -128,6 +128,9 @@ which leaves the network with none.
   member's says "family met" when the family's has been reached and theirs hasn't. A deductible that a
   ceiling has ended first says so, and isn't called "met". Otherwise the amount shown
   is what remains.
+- A family line that shows an amount left says that every member has met their own exactly when
+  someone is covered on a day of the plan year, and all who are have met it. Whatever claim comes
+  next in that network, none of that amount is charged on it.
 - Each member's row has their own amounts. Every period of membership is listed, or else "never".
 - `claims` has one row for each claim, in order, with that claim's shares.
 - `preview` has one row for each part that isn't empty, and then the total. The percentage that it
@@ -138,7 +141,7 @@ The library, the reading of JSON and the reports never panic, short of running o
 ### Only tested
 - Putting the lines and rows together: the headings, the columns, the top line of `status` and each
   network's first line, and that every network's section has its own lines and all the members.
-- How an amount, a date or a period is written.
+- How an amount, a date or a period is written, and the words of a family line's ending.
 - The command line, opening the files, printing, exit codes and the wording of errors.
 - Which reason is given for a claim that has several faults.
 - Which plans and memberships count as valid, such as that a ceiling may equal its deductible. Only

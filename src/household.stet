@@ -154,6 +154,20 @@ pub fn Household.covers(self, member: Str, date: Date) -> Bool {
 // The members who are covered on at least one day of the plan year. That includes those who have
 // left during it, since a late claim can still be charged to them.
 internal fn Household.members_in_year(self) -> List<Text> {
+  claim every member: Text {
+    result.has(member) == any date: Date { @from <= date <= @through and @covers(member, date) }
+  }
+
+  // A period that overlaps the year covers the later of their two first days.
+  prove every member, spans in @members {
+    every span in spans {
+      day = if span.from < @from { @from } else { span.from }
+      if span.from <= @through and @from <= (span.through else @through) {
+        @from <= day <= @through and @covers(member, day)
+      }
+    }
+  }
+
   @members.keys().filter(member => {
     @members[member].any(span => span.from <= @through and @from <= (span.through else @through))
   })

@@ -10,6 +10,10 @@ import ./split
 import ./terms { Money }
 
 pub fn status(home: Household) -> Text {
+  // The family's lines go by just the members who count.
+  claim before family_deductible(_, members) { members == home.members_in_year() }
+  claim before family_ceiling(_, members) { members == home.members_in_year() }
+
   count = home.entries.size.with_noun("claim", "claims")
   var text = "Plan year {home.from} to {home.through}, {count}\n\n"
   text.add(unicode.format_table(coverage_rows(home), []))
@@ -91,6 +95,9 @@ fn family_deductible(network: Counters, counted: [Text]) -> Text {
     quoted > 0 and result == if has_ending { "{line}{all_met_ending}" } else { line }
   }
 
+  // No other line can be mistaken for one with the ending.
+  claim if result.ends_with(all_met_ending) { has_ending }
+
   paid = network.family.deductible
   limit = network.terms.deductible.family
   left = network.family_remaining().deductible
@@ -115,6 +122,9 @@ fn family_ceiling(network: Counters, counted: [Text]) -> Text {
     }
   }
 
+  // No other line can be mistaken for one with the ending.
+  claim if result.ends_with(all_met_ending) { has_ending }
+
   paid = money(network.family.total)
   if network.terms.ceiling is some(limit) and network.family_remaining().ceiling is some(left) {
     ending = ending_for(left, counted, member => network.paid_by(member).total == limit.individual)
@@ -122,6 +132,19 @@ fn family_ceiling(network: Counters, counted: [Text]) -> Text {
   }
 
   "none ({paid} paid)"
+}
+
+// Once a family line has the ending, no claim that's accepted is charged any of its amount.
+pub proof fn nobody_owes_the_rest(home: Household, next: Claim) {
+  claim if home.preview(next) returns shares {
+    line = family_deductible(home.networks[next.network], home.members_in_year())
+    if line.ends_with(all_met_ending) { shares.deductible == 0 }
+  }
+
+  claim if home.preview(next) returns shares {
+    line = family_ceiling(home.networks[next.network], home.members_in_year())
+    if line.ends_with(all_met_ending) { shares.member_pays == shares.uncovered }
+  }
 }
 
 fn left_or_met(left: Money) -> Text {
