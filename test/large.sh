@@ -32,3 +32,8 @@ totals=$(tr -d , < out | awk '$3 == "in" { paid += $5 + $6 } END { print NR - 1,
 
 "$PROGRAM" preview plan.json household.json --member m1 --date 2027-06-01 --network out --amount 100 > out
 grep -qE '^Total +100\.00 +40\.00 +60\.00$' out
+
+# With no deductible of their own, every member has met it, so status has to look at them all.
+sed 's/"individual": 1000/"individual": 0/' plan.json > none_own.json
+"$PROGRAM" status none_own.json household.json > out
+grep -qxF 'Family deductible: 2,000.00 left (0.00 of 2,000.00 paid), but every member has met their own' out
