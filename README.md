@@ -103,8 +103,8 @@ which leaves the network with none.
 - The family's counters are the sum of every covered claim's payments, so a departing member's stay
   in them. A member's counters are the sum of their own. A claim counts only in its own network, and
   only if its member was covered that day.
-- No two claims that are dated twelve months or more apart count toward the same threshold. A plan
-  year is too long exactly when it reaches its first anniversary.
+- No two claims that are dated twelve months or more apart count toward the same threshold, since a
+  plan year always ends before its first anniversary.
 - What's reported as remaining, for a member or for the whole family, is exact to the cent. No
   covered claim is charged more than the family was told it had left, and what the family has left
   never goes up.
@@ -129,8 +129,8 @@ which leaves the network with none.
   ceiling has ended first says so, and isn't called "met". Otherwise the amount shown
   is what remains.
 - A family line that shows an amount left says that every member has met their own exactly when
-  someone is covered on a day of the plan year, and all who are have met it. Whatever claim comes
-  next in that network, none of that amount is charged on it.
+  someone is covered on a day of the plan year, and all who are have met it. When it says so, the next
+  claim in that network isn't charged any of that amount, whoever it's for.
 - Each member's row has their own amounts. Every period of membership is listed, or else "never".
 - `claims` has one row for each claim, in order, with that claim's shares.
 - `preview` has one row for each part that isn't empty, and then the total. The percentage that it
@@ -144,10 +144,10 @@ The library, the reading of JSON and the reports never panic, short of running o
 - How an amount, a date or a period is written, and the words of a family line's ending.
 - The command line, opening the files, printing, exit codes and the wording of errors.
 - Which reason is given for a claim that has several faults.
-- Which plans and memberships count as valid, such as that a ceiling may equal its deductible. Only
-  the longest plan year is proved.
+- Which plans and memberships count as valid, such as that a ceiling may equal its deductible, and
+  that a plan year may last a full twelve months.
 - What the files' fields are called, and which of them can't be left out.
-- That another project can add and import the library.
+- That another project can add and import the library, and panics if it builds too long a plan year.
 
 The library is also compared with a model that charges claims a cent at a time. So is every word
 that the three commands print, on generated households of three, with two networks and small
