@@ -16,6 +16,9 @@ None.
 10. A family line in `status` that shows an amount left ends with ", but every member has met their
     own" exactly when someone counts and every member who counts has met their own. No claim for a
     listed member can then be charged any of that amount.
+11. No copay, and nothing paid on a claim that skips the deductible, ever counts toward a deductible.
+12. No member gets a service's terms on more claims above 0.00 than its `visits`, and the visits
+    shown as left are exact.
 
 ## Other rules
 - A plan year lasts from one day to twelve months, even a first one. `through` has to come before
@@ -24,27 +27,40 @@ None.
 - For rule 10, a member counts if they're covered on at least one day of the plan year. The ending
   is decided separately for the deductible and the ceiling, in each network. The amount stays and
   isn't called met, since someone who joins would owe it.
-- Each network has its own thresholds and counters, and shares costs by a percentage. There are no
-  copays, and no services that skip the deductible.
-- A ceiling is the most that members pay on covered claims, the deductible included.
+- If the family's deductible line shows an amount left, someone counts, and nobody who counts can be
+  charged any of it, but rule 10's ending doesn't apply, it ends ", but no member can be charged it".
+- Each network has its own thresholds, counters, services and visits.
+- On a service's terms, the member pays what's left of the deductible unless the service skips it,
+  then the copay or the rest of the claim if that's less, then the service's percentage of the rest.
+- A claim has its network's ordinary terms if it names no service, or one that only another network
+  lists, or one whose visits its member has used up.
+- A claim uses a visit even after a ceiling is met, but not if it's uncovered, refused, previewed or
+  for 0.00.
+- The library gives 0 visits left for a service that only another network lists, since no claim there
+  gets its terms.
+- `claims` shows the service that a claim names, even if the claim had the ordinary terms.
+- A ceiling is the most that members pay on covered claims, the deductible and copays included. It
+  can stop a copay partway, and a copay may be above it.
 - Claims count in the order listed, and not by date. Two that are alike both count.
 - `status` shows amounts left for someone who has left.
 - A library caller who builds an invalid value panics. One who needs a failure reads it as JSON.
 - Amounts are whole cents, from 0 to 92,233,720,368,547,758.07. Coinsurance is a whole percentage,
-  written with no point.
+  and `visits` a whole number from 1, both written with no point.
 - Coinsurance is rounded once for each claim, to the nearest cent, and half a cent goes up.
 - Where a ceiling cuts a claim, the shared part is the amount whose percentage reaches the ceiling,
   rounded in the same way.
 - There are no negative claims. To correct a claim, change it in the list, and all the shares are
   worked out again.
 - A claim that arrives after its member has left is covered if its date was.
-- A member who rejoins in the same plan year carries on from what they had paid.
+- A member who rejoins in the same plan year carries on from what they had paid, and with the visits
+  they had left.
 - Thresholds aren't prorated for part of a year, and don't change when the family's size does.
 - Once a ceiling is met, no more of the deductible is owed, even if that was never met. So if the
   ceiling is the nearer, what's left of the deductible and what's paid add up to less than it.
-- Names and network labels have to match exactly. An unknown one is refused, and isn't treated as
-  uncovered.
-- A claim with several faults is refused for its member first, then its network, then its date.
+- Names, network labels and services have to match exactly. An unknown one is refused, and isn't
+  treated as uncovered. A service is unknown if no network lists it, even on an uncovered claim.
+- A claim with several faults is refused for its member first, then its network, then its service,
+  then its date.
 - If a member's threshold and the family's are both met, `status` says "met" for that member.
 - One refused claim, or an unknown or repeated name in the JSON, refuses the whole file.
 - An option that's given twice is a wrong command line, and neither value is used.
