@@ -16,10 +16,12 @@ pub type Entry = household.Entry
 pub type Refusal = household.Refusal
 
 pub type Terms = terms.Terms
+pub type Service = terms.Service
 pub type Limit = terms.Limit
 pub type Amount = terms.Amount
 pub type Money = terms.Money
 pub type Percent = terms.Percent
+pub type Visits = terms.Visits
 
 pub type Split = split.Split
 pub type Remaining = split.Remaining

@@ -1,5 +1,6 @@
 const plan_json: [u8] = embed "../example/plan.json"
 const household_json: [u8] = embed "../example/household.json"
+const services_plan_json: [u8] = embed "../example/services_plan.json"
 
 // Says why the example is refused once `from` is replaced with `to` in both files.
 fn problem_after(from: Str, to: Str) -> Text {
@@ -114,6 +115,45 @@ test "a field that decides what's owed can't be left out" {
   )
 
   expect problem_after(field, "") == "{path}: is needed"
+}
+
+// Says why the plan with services is refused once `office` has these fields.
+fn problem_with_office(fields: Str) -> Text {
+  listed = `"skips_deductible": true, "copay": 30, "coinsurance_percent": 0, "visits": 2`
+  _ = read_plan(services_plan_json.replace(listed, fields)) catch e {
+    return e.text().trim_prefix("networks.in.services.office.")
+  }
+
+  "accepted"
+}
+
+test problem_with_office {
+  `"skips_deductible": true, "copay": 30, "coinsurance_percent": 0`     => "accepted"
+  `"skips_deductible": true, "copay": 5000, "coinsurance_percent": 100` => "accepted"
+  `"copay": 30, "coinsurance_percent": 0`                               => "skips_deductible: is needed"
+  `"skips_deductible": true, "coinsurance_percent": 0`                  => "copay: is needed"
+  `"skips_deductible": true, "copay": 30`                               => "coinsurance_percent: is needed"
+  `"skips_deductible": true, "copay": -1, "coinsurance_percent": 0`     => "copay: can't be negative"
+  `"skips_deductible": true, "copay": 30, "coinsurance_percent": 101`   => "coinsurance_percent: must be 0 to 100"
+}
+
+test "a service's visits are a whole number from 1" {
+  others = `"skips_deductible": true, "copay": 30, "coinsurance_percent": 0, `
+  expect problem_with_office(others + `"visits": ` + each("1", "9223372036854775807")) == "accepted"
+  expect problem_with_office(others + `"visits": ` + each("0", "-1"))
+    == "visits: must be at least 1"
+  expect problem_with_office(others + `"visits": 1.5`).starts_with("visits: ")
+  expect problem_with_office(others + `"visit": 2`).starts_with("visit: ")
+}
+
+test "a network's services keep the plan's order, and none is listed twice" {
+  plan = read_plan(services_plan_json)
+  expect plan.networks["in"].services.keys() == ["preventive", "office", "emergency", "drug"]
+  expect plan.networks["out"].services.is_empty()
+  expect read_plan(services_plan_json.replace("drug", "office")) fails InvalidInput {
+    path: "networks.in.services.office",
+    reason: "appears twice",
+  }
 }
 
 test "an amount is whole cents, and isn't negative" {
