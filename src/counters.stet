@@ -8,7 +8,7 @@ import ./terms { Money, Terms }
 // What has been paid on covered claims.
 pub data Paid {
   deductible: Money = 0,
-  total: Money = 0,  // the deductible and coinsurance, which both count toward the ceiling
+  total: Money = 0,  // the deductible, copays and coinsurance, which all count toward the ceiling
 }
 
 // The family's total would no longer fit in a Money. Only a network with no ceiling gets that far.
@@ -112,13 +112,12 @@ fn remaining_within(deductible: Money, ceiling: Money?) -> Remaining {
 // Splits the member's next covered claim, without counting it.
 pub fn Counters.preview(self, member: Str, amount: Money) -> Split fails TotalTooLarge {
   claim if succeeds {
-    result.adds_up_to(amount)
-      and result.follows(amount, @remaining_for(member), @terms.coinsurance_percent)
+    result.adds_up_to(amount) and result.follows(amount, @remaining_for(member), @terms.ordinary())
   }
 
   // The claim is cut just where `covered` cuts it, so that function's claims hold here too.
   claim if succeeds {
-    result == split.covered(amount, @remaining_for(member), @terms.coinsurance_percent)
+    result == split.covered(amount, @remaining_for(member), @terms.ordinary())
   }
 
   // Nobody pays toward a deductible once their own or the family's is met.
@@ -131,14 +130,14 @@ pub fn Counters.preview(self, member: Str, amount: Money) -> Split fails TotalTo
     @terms.ceiling is none and @family.total.checked_add(amount) is none
   }
 
-  next = split.covered(amount, @remaining_for(member), @terms.coinsurance_percent)
+  next = split.covered(amount, @remaining_for(member), @terms.ordinary())
   if @family.total.checked_add(next.member_pays) is none { fail TotalTooLarge {} }
   next
 }
 
 // What the member owes on this claim would take the family's total past the largest amount.
 pub spec fn Counters.would_overflow(self, member: Str, amount: Money) -> Bool {
-  owed = split.cents_owed(amount, @remaining_for(member), @terms.coinsurance_percent)
+  owed = split.cents_owed(amount, @remaining_for(member), @terms.ordinary())
   @family.total.units + owed > Int.max_value()
 }
 

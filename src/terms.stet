@@ -27,6 +27,11 @@ pub data Terms {
   // A lower ceiling most likely leaves the deductible out, and would understate what's owed.
   where is_within(deductible, ceiling), "the ceiling is below the deductible, which it includes"
 
+// The terms of a claim that doesn't get a service's.
+internal fn Terms.ordinary(self) -> Service {
+  Service { skips_deductible: false, copay: 0, coinsurance_percent: @coinsurance_percent }
+}
+
 fn is_within(deductible: Limit, ceiling: Limit?) -> Bool {
   most = ceiling else return true
   deductible.individual <= most.individual and deductible.family <= most.family
