@@ -3,7 +3,7 @@
 must not panic
 
 import ./split { Remaining, Split }
-import ./terms { Money, Terms }
+import ./terms { Money, Service, Terms }
 
 // What has been paid on covered claims.
 pub data Paid {
@@ -109,15 +109,23 @@ fn remaining_within(deductible: Money, ceiling: Money?) -> Remaining {
   Remaining { deductible: min(deductible, ceiling else deductible), ceiling }
 }
 
+// The terms that a covered claim gets if it names this service, or none.
+internal fn Counters.terms_for(self, service: Str?) -> Service {
+  name = service else return @terms.ordinary()
+  @terms.services.get(name) else @terms.ordinary()
+}
+
 // Splits the member's next covered claim, without counting it.
-pub fn Counters.preview(self, member: Str, amount: Money) -> Split fails TotalTooLarge {
+pub fn Counters.preview(self, member: Str, amount: Money, service: Str? = none) -> Split
+    fails TotalTooLarge {
   claim if succeeds {
-    result.adds_up_to(amount) and result.follows(amount, @remaining_for(member), @terms.ordinary())
+    result.adds_up_to(amount)
+      and result.follows(amount, @remaining_for(member), @terms_for(service))
   }
 
   // The claim is cut just where `covered` cuts it, so that function's claims hold here too.
   claim if succeeds {
-    result == split.covered(amount, @remaining_for(member), @terms.ordinary())
+    result == split.covered(amount, @remaining_for(member), @terms_for(service))
   }
 
   // Nobody pays toward a deductible once their own or the family's is met.
@@ -125,28 +133,29 @@ pub fn Counters.preview(self, member: Str, amount: Money) -> Split fails TotalTo
     or @family.deductible >= @terms.deductible.family
 
   claim if succeeds and is_met { result.deductible == 0 }
-  claim fails == @would_overflow(member, amount)
+  claim fails == @would_overflow(member, amount, service)
   claim if fails {
     @terms.ceiling is none and @family.total.checked_add(amount) is none
   }
 
-  next = split.covered(amount, @remaining_for(member), @terms.ordinary())
+  next = split.covered(amount, @remaining_for(member), @terms_for(service))
   if @family.total.checked_add(next.member_pays) is none { fail TotalTooLarge {} }
   next
 }
 
 // What the member owes on this claim would take the family's total past the largest amount.
-pub spec fn Counters.would_overflow(self, member: Str, amount: Money) -> Bool {
-  owed = split.cents_owed(amount, @remaining_for(member), @terms.ordinary())
+pub spec fn Counters.would_overflow(self, member: Str, amount: Money, service: Str?) -> Bool {
+  owed = split.cents_owed(amount, @remaining_for(member), @terms_for(service))
   @family.total.units + owed > Int.max_value()
 }
 
 // Splits the member's next covered claim, and counts what they pay.
-pub fn Counters.add(edit self, member: Str, amount: Money) -> Split fails TotalTooLarge {
+pub fn Counters.add(edit self, member: Str, amount: Money, service: Str? = none) -> Split
+    fails TotalTooLarge {
   claim @terms == old @terms
   claim if fails { identical(self, old self) }
   claim if succeeds {
-    result == (old self).preview(member, amount)
+    result == (old self).preview(member, amount, service)
       and @family.is_after(old @family, result)
       and @paid_by(member).is_after((old self).paid_by(member), result)
   }
@@ -155,7 +164,7 @@ pub fn Counters.add(edit self, member: Str, amount: Money) -> Split fails TotalT
     other == member or @paid_by(other) == (old self).paid_by(other)
   }
 
-  next = @preview(member, amount)
+  next = @preview(member, amount, service)
   @by_member[member] = @paid_by(member).plus(next)
   @family = @family.plus(next)
   next

@@ -39,7 +39,7 @@ spec fn is_before_anniversary(date: Date, start: Date) -> Bool {
 pub data Membership { from: Date, through: Date? = none }
   where from <= (through else from), "the membership ends before it starts"
 
-pub data Claim { member: Text, date: Date, network: Text, amount: Money }
+pub data Claim { member: Text, date: Date, network: Text, amount: Money, service: Text? = none }
 
 pub data Entry { filed: Claim, split: Split }
 
@@ -50,6 +50,7 @@ pub table Refusal   | message: Str {
   unknown_network   | "the plan has no such network"
   outside_plan_year | "its date is outside the plan year"
   too_large         | "the family's total would be too large to count"
+  unknown_service   | "the plan has no such service"
 }
 
 pub type Household {
@@ -206,9 +207,15 @@ pub fn Household.family_remaining(self, label: Str) -> Remaining fails Refusal {
   network.family_remaining()
 }
 
+// Whether any network lists the service.
+fn Household.has_service(self, name: Str) -> Bool {
+  @networks.any((_, network) => network.terms.services.has(name))
+}
+
 fn Household.refusal(self, next: Claim) -> Refusal? {
   if not @members.has(next.member) { return :unknown_member }
   if not @networks.has(next.network) { return :unknown_network }
+  if next.service is some(name) and not @has_service(name) { return :unknown_service }
   if not (@from <= next.date <= @through) { return :outside_plan_year }
   none
 }
@@ -218,17 +225,21 @@ pub spec fn Household.has_reason(self, next: Claim, reason: Refusal) -> Bool {
   match reason {
     :unknown_member => not @members.has(next.member)
     :unknown_network => not @networks.has(next.network)
+    :unknown_service => next.service is some(name)
+      and every _, network in @networks { not network.terms.services.has(name) }
     :outside_plan_year => next.date < @from or @through < next.date
     :too_large => @covers(next.member, next.date)
       and @networks.get(next.network) is some(network)
-      and network.would_overflow(next.member, next.amount)
+      and network.would_overflow(next.member, next.amount, next.service)
   }
 }
 
 // Returns what `post` would, and changes nothing.
 pub fn Household.preview(self, next: Claim) -> Split fails Refusal {
-  spec is_valid =
-    @members.has(next.member) and @networks.has(next.network) and @from <= next.date <= @through
+  spec is_valid = @members.has(next.member)
+    and @networks.has(next.network)
+    and @from <= next.date <= @through
+    and not @has_reason(next, :unknown_service)
 
   claim if succeeds { is_valid and result.adds_up_to(next.amount) }
   claim if fails and is_valid {
@@ -244,12 +255,14 @@ pub fn Household.preview(self, next: Claim) -> Split fails Refusal {
 
   claim if succeeds and not @covers(next.member, next.date) { result.uncovered == next.amount }
   claim if succeeds and @covers(next.member, next.date) {
-    result == @networks[next.network].preview(next.member, next.amount)
+    result == @networks[next.network].preview(next.member, next.amount, next.service)
   }
 
   if @refusal(next) is some(reason) { fail reason }
   if not @covers(next.member, next.date) { return split.uncovered(next.amount) }
-  @networks[next.network].preview(next.member, next.amount) catch _ { fail Refusal.too_large }
+  @networks[next.network].preview(next.member, next.amount, next.service) catch _ {
+    fail Refusal.too_large
+  }
 }
 
 // Splits a claim, and counts what the member pays toward their own and the family's thresholds.
@@ -269,7 +282,9 @@ pub fn Household.post(edit self, next: Claim) -> Split fails Refusal {
 
   if @refusal(next) is some(reason) { fail reason }
   shares = if @covers(next.member, next.date) {
-    @networks[next.network].add(next.member, next.amount) catch _ { fail Refusal.too_large }
+    @networks[next.network].add(next.member, next.amount, next.service) catch _ {
+      fail Refusal.too_large
+    }
   } else {
     split.uncovered(next.amount)
   }

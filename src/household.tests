@@ -1,10 +1,14 @@
 import ./counters { Paid }
-import ./terms { Limit }
+import ./terms { Limit, Service }
 
 fn day(text: Str) -> Date { Date.read(text) else panic("not a date") }
 
 fn bill(member: Str, date: Str, amount: Money, network: Str = "in") -> Claim {
   Claim { member, date: day(date), network, amount }
+}
+
+fn visit(member: Str, service: Str, amount: Money, date: Str = "2027-03-02") -> Claim {
+  Claim { ..bill(member, date, amount), service }
 }
 
 // Ann stays all year, Bob leaves after June, and Cal is away from April through August.
@@ -13,6 +17,11 @@ fn family() -> Household {
     deductible: Limit { individual: 500, family: 800 },
     coinsurance_percent: 20,
     ceiling: Limit { individual: 2000, family: 4000 },
+    services: Map<Text, Service>.of_pairs([
+      ("office", Service { skips_deductible: true, copay: 30, coinsurance_percent: 0, visits: 2 }),
+      ("emergency", Service { skips_deductible: false, copay: 250, coinsurance_percent: 20 }),
+      ("drug", Service { skips_deductible: true, copay: 10, coinsurance_percent: 25 }),
+    ]),
   }
 
   out_of_network = Terms {
@@ -137,4 +146,33 @@ test "periods may overlap or last one day, and someone with none is never covere
   expect home.covers("bob", day(each("2027-03-10", "2027-03-16", "2027-05-01")))
   expect not home.covers("bob", day(each("2027-04-30", "2027-05-02", "9999-12-31")))
   expect not home.covers(each("ann", "nobody"), day("2027-05-01"))
+}
+
+test "copays and coinsurance count toward the ceilings, and not toward the deductibles" {
+  var home = family()
+  expect home.post(visit("ann", "drug", 110)).member_pays == 35
+  expect home.networks["in"].family == Paid { deductible: 0, total: 35 }
+  expect home.post(visit("ann", "emergency", 3000)).member_pays == 1200
+  expect home.networks["in"].family == Paid { deductible: 500, total: 1235 }
+  expect home.networks["in"].paid_by("ann") == Paid { deductible: 500, total: 1235 }
+}
+
+test "a service that only another network lists has the ordinary terms" {
+  expect family().preview(Claim { ..visit("ann", "office", 1500), network: "out" })
+    == family().preview(bill("ann", "2027-03-02", 1500, "out"))
+}
+
+test "an uncovered claim has no copay" {
+  expect family().preview(visit("bob", "office", 150, "2027-07-08"))
+    == Split { member_pays: 150, insurer_pays: 0, uncovered: 150 }
+}
+
+test "a service that no network lists is refused, after the network and before the date" {
+  var home = family()
+  date = each("2027-03-02", "2027-07-08", "2028-01-01")
+  next = visit("bob", each("ofice", "Office", ""), 150, date)
+  expect home.preview(next) fails :unknown_service
+  expect home.post(next) fails :unknown_service
+  expect home.post(Claim { ..next, network: "inn" }) fails :unknown_network
+  expect home.entries.is_empty()
 }
