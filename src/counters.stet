@@ -18,6 +18,8 @@ pub type Counters {
   pub readonly terms: Terms,
   pub readonly family: Paid = Paid {},
   by_member: Map<Text, Paid> = Map(),
+  // by member and service, for those that have `visits`
+  visits_used: Map<(Text, Text), Int> = Map(),
 }
   // No deductible is overpaid.
   claim @family.deductible <= @terms.deductible.family
@@ -109,10 +111,17 @@ fn remaining_within(deductible: Money, ceiling: Money?) -> Remaining {
   Remaining { deductible: min(deductible, ceiling else deductible), ceiling }
 }
 
-// The terms that a covered claim gets if it names this service, or none.
-internal fn Counters.terms_for(self, service: Str?) -> Service {
-  name = service else return @terms.ordinary()
-  @terms.services.get(name) else @terms.ordinary()
+// How many more of the member's claims get this service's terms, or none if there's no limit. It's
+// 0 if the network doesn't list the service.
+pub fn Counters.visits_left(self, member: Str, name: Str) -> Int? {
+  service = @terms.services.get(name) else return 0
+  service.visits.map(visits => visits - (@visits_used.get((member, name)) else 0))
+}
+
+// The terms that the member's next covered claim gets if it names this service, or names none.
+internal fn Counters.terms_for(self, member: Str, service: Str?) -> Service {
+  if service is some(name) and @visits_left(member, name) != 0 { return @terms.services[name] }
+  @terms.ordinary()
 }
 
 // Splits the member's next covered claim, without counting it.
@@ -120,12 +129,12 @@ pub fn Counters.preview(self, member: Str, amount: Money, service: Str? = none) 
     fails TotalTooLarge {
   claim if succeeds {
     result.adds_up_to(amount)
-      and result.follows(amount, @remaining_for(member), @terms_for(service))
+      and result.follows(amount, @remaining_for(member), @terms_for(member, service))
   }
 
   // The claim is cut just where `covered` cuts it, so that function's claims hold here too.
   claim if succeeds {
-    result == split.covered(amount, @remaining_for(member), @terms_for(service))
+    result == split.covered(amount, @remaining_for(member), @terms_for(member, service))
   }
 
   // Nobody pays toward a deductible once their own or the family's is met.
@@ -138,18 +147,18 @@ pub fn Counters.preview(self, member: Str, amount: Money, service: Str? = none) 
     @terms.ceiling is none and @family.total.checked_add(amount) is none
   }
 
-  next = split.covered(amount, @remaining_for(member), @terms_for(service))
+  next = split.covered(amount, @remaining_for(member), @terms_for(member, service))
   if @family.total.checked_add(next.member_pays) is none { fail TotalTooLarge {} }
   next
 }
 
 // What the member owes on this claim would take the family's total past the largest amount.
 pub spec fn Counters.would_overflow(self, member: Str, amount: Money, service: Str?) -> Bool {
-  owed = split.cents_owed(amount, @remaining_for(member), @terms_for(service))
+  owed = split.cents_owed(amount, @remaining_for(member), @terms_for(member, service))
   @family.total.units + owed > Int.max_value()
 }
 
-// Splits the member's next covered claim, and counts what they pay.
+// Splits the member's next covered claim, and counts what they pay and any visit that it uses.
 pub fn Counters.add(edit self, member: Str, amount: Money, service: Str? = none) -> Split
     fails TotalTooLarge {
   claim @terms == old @terms
@@ -167,6 +176,13 @@ pub fn Counters.add(edit self, member: Str, amount: Money, service: Str? = none)
   next = @preview(member, amount, service)
   @by_member[member] = @paid_by(member).plus(next)
   @family = @family.plus(next)
+  if amount > 0
+      and service is some(name)
+      and @visits_left(member, name) is some(left)
+      and left > 0 {
+    @visits_used.increment((member, name))
+  }
+
   next
 }
 

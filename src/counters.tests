@@ -48,3 +48,16 @@ test "the family's remaining amounts don't depend on how many members it has" {
   expect counters.remaining_for("ann") == Remaining { deductible: 0, ceiling: 0 }
   expect counters.family_remaining() == Remaining { deductible: 700, ceiling: 2000 }
 }
+
+test "a claim whose total can't be held uses no visit" {
+  office = Service { skips_deductible: true, copay: 30, coinsurance_percent: 0, visits: 1 }
+  var counters = Counters.new(Terms {
+    deductible: Limit { individual: 0, family: 0 },
+    coinsurance_percent: 100,
+    services: Map<Text, Service>.of_pairs([("office", office)]),
+  })
+
+  _ = counters.add("ann", Money.units(Int.max_value()))
+  expect counters.add("bob", 150, "office") fails TotalTooLarge {}
+  expect counters.visits_left("bob", "office") == 1
+}

@@ -207,6 +207,15 @@ pub fn Household.family_remaining(self, label: Str) -> Remaining fails Refusal {
   network.family_remaining()
 }
 
+// How many more of a member's claims in a network get a service's terms, or none if there's no
+// limit. It's 0 if only another network lists the service.
+pub fn Household.visits_left(self, member: Str, label: Str, service: Str) -> Int? fails Refusal {
+  if not @members.has(member) { fail Refusal.unknown_member }
+  network = @networks.get(label) else fail Refusal.unknown_network
+  if not @has_service(service) { fail Refusal.unknown_service }
+  network.visits_left(member, service)
+}
+
 // Whether any network lists the service.
 fn Household.has_service(self, name: Str) -> Bool {
   @networks.any((_, network) => network.terms.services.has(name))

@@ -176,3 +176,51 @@ test "a service that no network lists is refused, after the network and before t
   expect home.post(Claim { ..next, network: "inn" }) fails :unknown_network
   expect home.entries.is_empty()
 }
+
+test "each member has their own visits, and then the ordinary terms" {
+  var home = family()
+  for date in ["2027-09-01", "2027-06-01", "2027-01-01"] {
+    _ = home.post(visit("ann", "office", 150, date))
+  }
+
+  expect home.entries.map(entry => entry.split.member_pays) == [30, 30, 150]
+  expect home.networks["in"].family == Paid { deductible: 150, total: 210 }
+  expect home.visits_left("ann", "in", "office") == 0
+  expect home.visits_left("bob", "in", "office") == 2
+}
+
+test "a claim that's uncovered, refused, previewed, for nothing or elsewhere uses no visit" {
+  var home = family()
+  _ = home.post(visit("bob", "office", 150, "2027-07-08"))
+  expect home.post(visit("bob", "office", 150, "2028-01-01")) fails :outside_plan_year
+  _ = home.preview(visit("bob", "office", 150))
+  _ = home.post(visit("bob", "office", 0))
+  _ = home.post(Claim { ..visit("bob", "office", 150), network: "out" })
+  _ = home.post(visit("bob", "drug", 150))
+  expect home.visits_left("bob", "in", "office") == 2
+}
+
+test "a claim uses a visit even after a ceiling is met" {
+  var home = family()
+  _ = home.post(bill("ann", "2027-03-02", 10_000))
+  expect home.post(visit("ann", "office", 0.01)).member_pays == 0
+  expect home.visits_left("ann", "in", "office") == 1
+}
+
+test "a member who rejoins carries on with the visits they had left" {
+  var home = family()
+  for date in ["2027-03-01", "2027-05-01", "2027-09-01", "2027-09-02"] {
+    _ = home.post(visit("cal", "office", 150, date))
+  }
+
+  expect home.entries.map(entry => entry.split.copay) == [30, 0, 30, 0]
+}
+
+test "visits left are reported only for a known member, network and service" {
+  home = family()
+  expect home.visits_left("ann", "in", "drug") is none
+  expect home.visits_left("ann", "out", each("office", "drug")) == 0
+  expect home.visits_left("Ann", "inn", "ofice") fails :unknown_member
+  expect home.visits_left("ann", "inn", "ofice") fails :unknown_network
+  expect home.visits_left("ann", "in", "ofice") fails :unknown_service
+}
