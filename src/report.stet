@@ -5,7 +5,7 @@ must not panic
 import printf
 import unicode
 import ./counters { Counters }
-import ./household { Claim, Household, Membership }
+import ./household { Claim, Entry, Household, Membership }
 import ./split
 import ./terms { Money }
 
@@ -226,53 +226,88 @@ fn ceiling_left(network: Counters, member: Str) -> Text {
 
 // Lists each claim with its shares, in the order that they were counted.
 pub fn claims(home: Household) -> Text {
-  unicode.format_table(claim_rows(home), [
-    :left,
-    :left,
-    :left,
-    :right,
-    :right,
-    :right,
-    :right,
-    :right,
-  ])
+  var alignments = List<unicode.Align>()
+  alignments.grow_by(if lists_services(home) { 4 } else { 3 }, :left)
+  alignments.grow_by(if lists_services(home) { 6 } else { 5 }, :right)
+  unicode.format_table(claim_rows(home), alignments)
+}
+
+fn lists_services(home: Household) -> Bool {
+  claim result == any _, network in home.networks { network.terms.services.size > 0 }
+
+  home.networks.any((_, network) => not network.terms.services.is_empty())
 }
 
 fn claim_rows(home: Household) -> List<List<Text>> {
   claim result.size == 1 + home.entries.size
   claim every index, posted in home.entries {
-    result[1 + index] == [
-      "{posted.filed.date}",
-      posted.filed.member,
-      posted.filed.network,
-      money(posted.filed.amount),
-      money(posted.split.deductible),
-      money(posted.split.coinsurance),
-      money(posted.split.uncovered),
-      money(posted.split.insurer_pays),
+    result[1 + index] == claim_row(posted, lists_services(home))
+  }
+
+  has_services = lists_services(home)
+  var headings: List<Text> = [
+    "Date", "Member", "Network", "Amount", "Deductible", "Coinsurance", "Uncovered", "Insurer",
+  ]
+
+  if has_services { add_service_cells(edit headings, "Service", "Copay") }
+  var rows: List<List<Text>> = [headings]
+  for entry in home.entries { rows.push(claim_row(entry, has_services)) }
+  rows
+}
+
+fn claim_row(entry: Entry, has_services: Bool) -> List<Text> {
+  claim if has_services {
+    result == [
+      "{entry.filed.date}",
+      entry.filed.member,
+      entry.filed.network,
+      entry.filed.service else "-",
+      money(entry.filed.amount),
+      money(entry.split.deductible),
+      money(entry.split.copay),
+      money(entry.split.coinsurance),
+      money(entry.split.uncovered),
+      money(entry.split.insurer_pays),
+    ]
+  } else {
+    result == [
+      "{entry.filed.date}",
+      entry.filed.member,
+      entry.filed.network,
+      money(entry.filed.amount),
+      money(entry.split.deductible),
+      money(entry.split.coinsurance),
+      money(entry.split.uncovered),
+      money(entry.split.insurer_pays),
     ]
   }
 
-  var rows: List<List<Text>> = [
-    ["Date", "Member", "Network", "Amount", "Deductible", "Coinsurance", "Uncovered", "Insurer"],
+  filed = entry.filed
+  shares = entry.split
+  var row: List<Text> = [
+    "{filed.date}",
+    filed.member,
+    filed.network,
+    money(filed.amount),
+    money(shares.deductible),
+    money(shares.coinsurance),
+    money(shares.uncovered),
+    money(shares.insurer_pays),
   ]
 
-  for entry in home.entries {
-    filed = entry.filed
-    shares = entry.split
-    rows.push([
-      "{filed.date}",
-      filed.member,
-      filed.network,
-      money(filed.amount),
-      money(shares.deductible),
-      money(shares.coinsurance),
-      money(shares.uncovered),
-      money(shares.insurer_pays),
-    ])
+  if has_services {
+    add_service_cells(edit row, filed.service else "-", money(shares.copay))
   }
 
-  rows
+  row
+}
+
+// The service goes after the network, and the copay after the deductible.
+fn add_service_cells(edit row: List<Text>, take service: Text, take copay: Text) {
+  proved require row.size == 8
+
+  row.insert(3, service)
+  row.insert(6, copay)
 }
 
 // Shows each part that a claim would be split into, and who would pay it.
@@ -284,9 +319,10 @@ fn preview_rows(home: Household, next: Claim) -> List<List<Text>> {
   claim if home.preview(next) returns _ { succeeds }
   claim if succeeds {
     quoted = home.preview(next)
-    rate = home.networks[next.network].terms.coinsurance_percent
+    rate = home.networks[next.network].terms_for(next.member, next.service).coinsurance_percent
     result[1..]
       == part_rows("Deductible", quoted.deductible, quoted.deductible)
+        + part_rows("Copay", quoted.copay, quoted.copay)
         + part_rows("Shared at {rate}%", quoted.shared, quoted.coinsurance)
         + part_rows("Beyond the ceiling", quoted.beyond_ceiling, 0)
         + part_rows("Not a member on {next.date}", quoted.uncovered, quoted.uncovered)
@@ -296,14 +332,15 @@ fn preview_rows(home: Household, next: Claim) -> List<List<Text>> {
   // The percentage that it names is the one that the member is charged.
   claim if succeeds {
     quoted = home.preview(next)
-    rate = home.networks[next.network].terms.coinsurance_percent
+    rate = home.networks[next.network].terms_for(next.member, next.service).coinsurance_percent
     quoted.coinsurance.units == split.exact_percentage(quoted.shared.units, rate)
   }
 
   shares = home.preview(next)
-  percent = home.networks[next.network].terms.coinsurance_percent
+  percent = home.networks[next.network].terms_for(next.member, next.service).coinsurance_percent
   var rows: List<List<Text>> = [["Part", "Amount", "Member pays", "Insurer pays"]]
   add_part(edit rows, "Deductible", shares.deductible, shares.deductible)
+  add_part(edit rows, "Copay", shares.copay, shares.copay)
   add_part(edit rows, "Shared at {percent}%", shares.shared, shares.coinsurance)
   add_part(edit rows, "Beyond the ceiling", shares.beyond_ceiling, 0)
   add_part(edit rows, "Not a member on {next.date}", shares.uncovered, shares.uncovered)

@@ -5,6 +5,8 @@ import ../command_model { Case, preview_options, single_spaced }
 
 const plan_json: [u8] = embed "../../example/plan.json"
 const household_json: [u8] = embed "../../example/household.json"
+const services_plan_json: [u8] = embed "../../example/services_plan.json"
+const services_household_json: [u8] = embed "../../example/services_household.json"
 
 // The machine starts with the example, in the files "plan" and "home".
 fn with_tool(scene: fn()) {
@@ -322,6 +324,157 @@ test "every command refuses a plan that was renewed without moving its start" wi
     expect run_command(each("status plan home", "claims plan home", preview)) == CommandResult {
       exit_code: 1,
       stderr: "deductibles: plan: the plan year is longer than a year\n",
+    }
+  })
+}
+
+// The machine starts with the example that has services.
+fn with_services(scene: fn()) {
+  with_tool(() => {
+    write_file("plan", services_plan_json)
+    write_file("home", services_household_json)
+    scene()
+  })
+}
+
+// Replaces "home" with these members, and their claims in the network "in". "-" is no service.
+fn write_visits(members: [Str], claims: [(Str, Str, Int)]) {
+  periods = members.map(member => "\"{member}\": [{since_2024}]")
+  listed = claims.map(((member, service, amount)) => {
+    named: Text = if service == "-" { "" } else { ", \"service\": \"{service}\"" }
+    "\{\"member\": \"{member}\", \"date\": \"2027-03-02\", "
+      + "\"network\": \"in\", \"amount\": {amount}{named}}"
+  })
+
+  write_file(
+    "home",
+    `{"members": {` + periods.join(",") + `}, "claims": [` + listed.join(",") + "]}",
+  )
+}
+
+const ann_previews = "preview plan home --member Ann --date 2027-03-02 --network in"
+
+// The rows below the headings.
+fn parts_of(service: Str, amount: Str, member: Str = "Ann") -> List<Text> {
+  command = "{ann_previews.replace("Ann", member)} --service {service} --amount {amount}"
+  copy printed_by(command)[1..]
+}
+
+test "a preview has the copay after the deductible" with scenarios {
+  expected = """
+    Part                   Amount  Member pays  Insurer pays
+    Deductible             500.00       500.00          0.00
+    Copay                  250.00       250.00          0.00
+    Shared at 20%        6,250.00     1,250.00      5,000.00
+    Beyond the ceiling   3,000.00         0.00      3,000.00
+    Total               10,000.00     2,000.00      8,000.00
+
+    """
+
+  with_services(() => {
+    write_visits(["Ann"], [])
+    expect run_command("{ann_previews} --service emergency --amount 10000")
+      == CommandResult { stdout: expected }
+    expect parts_of("emergency", "3000").last() == "Total 3,000.00 1,200.00 1,800.00"
+    expect parts_of("emergency", "600")
+      == ["Deductible 500.00 500.00 0.00", "Copay 100.00 100.00 0.00", "Total 600.00 600.00 0.00"]
+    expect parts_of("emergency", "400")
+      == ["Deductible 400.00 400.00 0.00", "Total 400.00 400.00 0.00"]
+  })
+}
+
+test "a preview of a service that skips the deductible names its percentage" with scenarios {
+  with_services(() => {
+    write_visits(["Ann"], [])
+    expect parts_of("office", "150")
+      == ["Copay 30.00 30.00 0.00", "Shared at 0% 120.00 0.00 120.00", "Total 150.00 30.00 120.00"]
+    expect parts_of("office", "18") == ["Copay 18.00 18.00 0.00", "Total 18.00 18.00 0.00"]
+    expect parts_of("preventive", "240")
+      == ["Shared at 0% 240.00 0.00 240.00", "Total 240.00 0.00 240.00"]
+    expect parts_of("drug", "110.02")
+      == ["Copay 10.00 10.00 0.00", "Shared at 25% 100.02 25.01 75.01", "Total 110.02 35.01 75.01"]
+  })
+}
+
+test "a preview names the ordinary percentage once the visits are used up" with scenarios {
+  with_services(() => {
+    expect parts_of("office", "150")
+      == ["Shared at 20% 150.00 30.00 120.00", "Total 150.00 30.00 120.00"]
+  })
+}
+
+test "a copay may be above the ceiling, which stops it" with scenarios {
+  with_services(() => {
+    write_file("plan", services_plan_json.replace(`"copay": 30`, `"copay": 5000`))
+    write_visits(["Ann"], [])
+    expect parts_of("office", "9000") == [
+      "Copay 2,000.00 2,000.00 0.00",
+      "Beyond the ceiling 7,000.00 0.00 7,000.00",
+      "Total 9,000.00 2,000.00 7,000.00",
+    ]
+  })
+}
+
+test "claims lists each claim's service and copay" with scenarios {
+  expected = """
+    Date        Member  Network  Service       Amount  Deductible  Copay  Coinsurance  Uncovered  Insurer
+    2027-03-02  Ann     in       preventive    240.00        0.00   0.00         0.00       0.00   240.00
+    2027-03-02  Ann     in       office        150.00        0.00  30.00         0.00       0.00   120.00
+    2027-03-02  Ann     in       office          0.00        0.00   0.00         0.00       0.00     0.00
+    2027-03-02  Ann     out      office        150.00      150.00   0.00         0.00       0.00     0.00
+    2027-03-02  Ann     in       office        150.00        0.00  30.00         0.00       0.00   120.00
+    2027-03-02  Ann     in       office        150.00      150.00   0.00         0.00       0.00     0.00
+    2027-07-08  Bob     in       office        150.00        0.00   0.00         0.00     150.00     0.00
+    2027-03-02  Cal     in       office        150.00        0.00  30.00         0.00       0.00   120.00
+    2027-03-02  Ann     in       -           1,000.00      350.00   0.00       130.00       0.00   520.00
+
+    """
+
+  with_services(() => {
+    expect run_command("claims plan home") == CommandResult { stdout: expected }
+  })
+}
+
+test "a service that no network lists is refused, in the file or previewed" with scenarios {
+  (plan, member, date, service) = each(
+    (services_plan_json, "Ann", "2027-03-02", "ofice"),
+    (services_plan_json, "Bob", "2027-07-08", "ofice"),
+    (services_plan_json, "Ann", "2028-01-01", "ofice"),
+    (plan_json, "Ann", "2027-03-02", "office"),
+  )
+
+  with_tool(() => {
+    write_file("plan", plan)
+    options = "--member {member} --date {date} --network in --service {service} --amount 150"
+    expect run_command("preview plan home {options}") == CommandResult {
+      exit_code: 1,
+      stderr: "deductibles: can't preview that claim: the plan has no such service\n",
+    }
+
+    filed = "\"{member}\", \"date\": \"{date}\", \"service\": \"{service}\""
+    write_file("home", household_json.replace(`"Bob", "date": "2027-01-15"`, filed))
+    expect run_command(each("status plan home", "claims plan home", preview)) == CommandResult {
+      exit_code: 1,
+      stderr: "deductibles: home: claims[0]: the plan has no such service\n",
+    }
+  })
+}
+
+test "every command refuses a plan with a bad service" with scenarios {
+  with_services(() => {
+    write_file("plan", services_plan_json.replace(`"visits": 2`, `"visits": 0`))
+    expect run_command(each("status plan home", "claims plan home", preview)) == CommandResult {
+      exit_code: 1,
+      stderr: "deductibles: plan: networks.in.services.office.visits: must be at least 1\n",
+    }
+  })
+}
+
+test "a preview that names two services is refused" with scenarios {
+  with_services(() => {
+    expect run_command("{preview} --service office --service drug") == CommandResult {
+      exit_code: 2,
+      stderr: "deductibles: --service was given twice (see --help)\n",
     }
   })
 }
