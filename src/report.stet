@@ -7,7 +7,7 @@ import unicode
 import ./counters { Counters }
 import ./household { Claim, Entry, Household, Membership }
 import ./split
-import ./terms { Money }
+import ./terms { Money, Service }
 
 pub fn status(home: Household) -> Text {
   // The family's lines go by just the members who count.
@@ -24,7 +24,12 @@ pub fn status(home: Household) -> Text {
     text.add("Family deductible: {family_deductible(network, counted)}\n")
     text.add("Family ceiling: {family_ceiling(network, counted)}\n")
     progress = member_rows(network, home.members.keys())
-    text.add(unicode.format_table(progress, [:left, :right, :right, :right, :right]))
+    var alignments: List<unicode.Align> = [:left]
+    alignments.grow_to(progress[0].size, :right)
+    text.add(unicode.format_table(progress, alignments))
+    for name, service in network.terms.services {
+      text.add("Service {printf.replace_control_chars(name)}: {describe_service(service)}\n")
+    }
   }
 
   text
@@ -161,30 +166,49 @@ fn member_rows(network: Counters, members: [Text]) -> List<List<Text>> {
   // Below the headings, each member has one row, which has their own amounts.
   claim result.size == 1 + members.size
   claim every index, member in members {
-    result[1 + index] == [
-      member,
-      money(network.paid_by(member).deductible),
-      deductible_left(network, member),
-      money(network.paid_by(member).total),
-      ceiling_left(network, member),
-    ]
+    result[1 + index]
+      == [
+        member,
+        money(network.paid_by(member).deductible),
+        deductible_left(network, member),
+        money(network.paid_by(member).total),
+        ceiling_left(network, member),
+      ] + visits_cells(network, member, limited_services(network))
   }
 
-  var rows: List<List<Text>> = [
-    ["Member", "Deductible paid", "Left", "Total paid", "Left to ceiling"],
-  ]
+  limited = limited_services(network)
+  headings: List<Text> = ["Member", "Deductible paid", "Left", "Total paid", "Left to ceiling"]
+  var rows: List<List<Text>> = [headings + limited.map(name => "{name} visits left")]
   for member in members {
     paid = network.paid_by(member)
-    rows.push([
+    amounts: List<Text> = [
       member,
       money(paid.deductible),
       deductible_left(network, member),
       money(paid.total),
       ceiling_left(network, member),
-    ])
+    ]
+
+    rows.push(amounts + visits_cells(network, member, limited))
   }
 
   rows
+}
+
+// The services that have `visits`, in the plan's order.
+fn limited_services(network: Counters) -> List<Text> {
+  network.terms.services.keys().filter(name => network.terms.services[name].visits is not none)
+}
+
+fn visits_cells(network: Counters, member: Str, limited: [Text]) -> List<Text> {
+  limited.map(name => (network.visits_left(member, name) else never).with_commas())
+}
+
+fn describe_service(service: Service) -> Text {
+  start = if service.skips_deductible { "skips the deductible" } else { "after the deductible" }
+  costs = "{start}, {money(service.copay)} copay, {service.coinsurance_percent}% coinsurance"
+  visits = service.visits else return costs
+  "{costs}, {visits.with_noun("visit", "visits")} each"
 }
 
 // An amount, or else the reason that nothing is left.

@@ -435,6 +435,72 @@ test "claims lists each claim's service and copay" with scenarios {
   })
 }
 
+test "status shows each member's visits left, and each service's terms" with scenarios {
+  expected = """
+
+    Network in, 20% coinsurance
+    Family deductible: 700.00 left (500.00 of 1,200.00 paid)
+    Family ceiling: 3,280.00 left (720.00 of 4,000.00 paid)
+    Member  Deductible paid    Left  Total paid  Left to ceiling  office visits left
+    Ann              500.00     met      690.00         1,310.00                   0
+    Bob                0.00  500.00        0.00         2,000.00                   2
+    Cal                0.00  500.00       30.00         1,970.00                   1
+    Service preventive: skips the deductible, 0.00 copay, 0% coinsurance
+    Service office: skips the deductible, 30.00 copay, 0% coinsurance, 2 visits each
+    Service emergency: after the deductible, 250.00 copay, 20% coinsurance
+    Service drug: skips the deductible, 10.00 copay, 25% coinsurance
+
+    Network out, 40% coinsurance
+    Family deductible: 1,850.00 left (150.00 of 2,000.00 paid)
+    Family ceiling: none (150.00 paid)
+    Member  Deductible paid      Left  Total paid  Left to ceiling
+    Ann              150.00    850.00      150.00       no ceiling
+    Bob                0.00  1,000.00        0.00       no ceiling
+    Cal                0.00  1,000.00        0.00       no ceiling
+
+    """
+
+  with_services(() => {
+    expect run_command("status plan home").stdout.ends_with(expected)
+    write_file("plan", services_plan_json.replace(`"visits": 2`, `"visits": 1`))
+    expect printed_by("status plan home")
+      .has("Service office: skips the deductible, 30.00 copay, 0% coinsurance, 1 visit each")
+    write_file("plan", services_plan_json.replace(`"visits": 2`, `"visits": 1200`))
+    lines = printed_by("status plan home")
+    expect lines.has("Cal 0.00 500.00 30.00 1,970.00 1,199")
+    expect lines.any(line => line.ends_with("0% coinsurance, 1,200 visits each"))
+  })
+}
+
+test "the family's ceiling stops a copay partway, and visits are still used" with scenarios {
+  large: List<(Str, Str, Int)> = [("Ann", "-", 10_000), ("Bob", "-", 7950)]
+  with_services(() => {
+    write_visits(["Ann", "Bob", "Cal"], large)
+    expect parts_of("office", "150", "Cal") == [
+      "Copay 10.00 10.00 0.00",
+      "Beyond the ceiling 140.00 0.00 140.00",
+      "Total 150.00 10.00 140.00",
+    ]
+
+    write_visits(["Ann", "Bob", "Cal"], large + [("Cal", "office", 150), ("Cal", "office", 150)])
+    expect printed_by("claims plan home")[3..] == [
+      "2027-03-02 Cal in office 150.00 0.00 10.00 0.00 0.00 140.00",
+      "2027-03-02 Cal in office 150.00 0.00 0.00 0.00 0.00 150.00",
+    ]
+
+    expect printed_by("status plan home").has("Cal 0.00 ceiling met 10.00 family met 0")
+  })
+}
+
+test "a service's name can't send control characters to the terminal" with scenarios {
+  with_tool(() => {
+    write_file("plan", services_plan_json.replace("office", `o\u001b[2J`))
+    write_file("home", services_household_json.replace("office", `o\u001b[2J`))
+    result = run_command("{each("status", "claims")} plan home")
+    expect result.exit_code == 0 and not result.stdout.bytes.has(0x1b)
+  })
+}
+
 test "a service that no network lists is refused, in the file or previewed" with scenarios {
   (plan, member, date, service) = each(
     (services_plan_json, "Ann", "2027-03-02", "ofice"),
