@@ -81,6 +81,7 @@ spec fn is_family_ceiling_met(network: Counters) -> Bool {
 }
 
 const all_met_ending = ", but every member has met their own"
+const unchargeable_ending = ", but no member can be charged it"
 
 // `counted` is the members who could be charged what the family has left.
 fn family_deductible(network: Counters, counted: [Text]) -> Text {
@@ -90,6 +91,10 @@ fn family_deductible(network: Counters, counted: [Text]) -> Text {
   spec has_ending = counted.size > 0
     and every member in counted { is_own_deductible_met(network, member) }
 
+  spec is_unchargeable = counted.size > 0 and every member in counted {
+    is_own_deductible_met(network, member) or is_own_ceiling_met(network, member)
+  }
+
   claim if is_family_deductible_met(network) {
     result == "met {progress}"
   } else if is_family_ceiling_met(network) {
@@ -97,18 +102,38 @@ fn family_deductible(network: Counters, counted: [Text]) -> Text {
   } else {
     quoted = network.family_remaining().deductible
     line = "{money(quoted)} left {progress}"
-    quoted > 0 and result == if has_ending { "{line}{all_met_ending}" } else { line }
+    quoted > 0
+      and result
+        == if has_ending {
+          "{line}{all_met_ending}"
+        } else if is_unchargeable {
+          "{line}{unchargeable_ending}"
+        } else {
+          line
+        }
   }
 
-  // No other line can be mistaken for one with the ending.
+  // No other line can be mistaken for one with an ending.
   claim if result.ends_with(all_met_ending) { has_ending }
+  claim if result.ends_with(unchargeable_ending) { is_unchargeable }
 
   paid = network.family.deductible
   limit = network.terms.deductible.family
   left = network.family_remaining().deductible
   state = if left == 0 and paid < limit { "not met, but the ceiling is" } else { left_or_met(left) }
   own_limit = network.terms.deductible.individual
-  ending = ending_for(left, counted, member => network.paid_by(member).deductible == own_limit)
+  ending = if needs_ending(
+    left,
+    counted,
+    member => network.paid_by(member).deductible == own_limit,
+  ) {
+    all_met_ending
+  } else if needs_ending(left, counted, member => network.remaining_for(member).deductible == 0) {
+    unchargeable_ending
+  } else {
+    ""
+  }
+
   "{state} ({money(paid)} of {money(limit)} paid){ending}"
 }
 
@@ -132,18 +157,22 @@ fn family_ceiling(network: Counters, counted: [Text]) -> Text {
 
   paid = money(network.family.total)
   if network.terms.ceiling is some(limit) and network.family_remaining().ceiling is some(left) {
-    ending = ending_for(left, counted, member => network.paid_by(member).total == limit.individual)
+    is_all_met =
+      needs_ending(left, counted, member => network.paid_by(member).total == limit.individual)
+    ending = if is_all_met { all_met_ending } else { "" }
     return "{left_or_met(left)} ({paid} of {money(limit.family)} paid){ending}"
   }
 
   "none ({paid} paid)"
 }
 
-// Once a family line has the ending, no claim that's accepted is charged any of its amount.
+// Once a family line has an ending, no claim that's accepted is charged any of its amount.
 pub proof fn nobody_owes_the_rest(home: Household, next: Claim) {
   claim if home.preview(next) returns shares {
     line = family_deductible(home.networks[next.network], home.members_in_year())
-    if line.ends_with(all_met_ending) { shares.deductible == 0 }
+    if line.ends_with(all_met_ending) or line.ends_with(unchargeable_ending) {
+      shares.deductible == 0
+    }
   }
 
   claim if home.preview(next) returns shares {
@@ -157,9 +186,8 @@ fn left_or_met(left: Money) -> Text {
 }
 
 // An amount that no member can be charged isn't called met, since someone who joins would owe it.
-fn ending_for(left: Money, counted: [Text], has_met_own: fn(Str) -> Bool) -> Str {
-  is_all_met = not counted.is_empty() and counted.all(member => has_met_own(member))
-  if left > 0 and is_all_met { all_met_ending } else { "" }
+fn needs_ending(left: Money, counted: [Text], owes_none: fn(Str) -> Bool) -> Bool {
+  left > 0 and not counted.is_empty() and counted.all(member => owes_none(member))
 }
 
 fn member_rows(network: Counters, members: [Text]) -> List<List<Text>> {

@@ -492,6 +492,46 @@ test "the family's ceiling stops a copay partway, and visits are still used" wit
   })
 }
 
+test "a member can meet their ceiling without their deductible being called met" with scenarios {
+  with_services(() => {
+    write_visits(["Ann"], [("Ann", "drug", 9000)])
+    expect printed_by("claims plan home")[1]
+      == "2027-03-02 Ann in drug 9,000.00 0.00 10.00 1,990.00 0.00 7,000.00"
+    expect printed_by("{ann_previews} --amount 1000").last() == "Total 1,000.00 0.00 1,000.00"
+    expect printed_by("status plan home")[6..10] == [
+      "Family deductible: 1,200.00 left (0.00 of 1,200.00 paid), but no member can be charged it",
+      "Family ceiling: 2,000.00 left (2,000.00 of 4,000.00 paid), but every member has met their own",
+      "Member Deductible paid Left Total paid Left to ceiling office visits left",
+      "Ann 0.00 ceiling met 2,000.00 met 2",
+    ]
+
+    write_visits(["Ann"], [("Ann", "drug", 7570)])
+    expect printed_by("status plan home")[6..10] == [
+      "Family deductible: 1,200.00 left (0.00 of 1,200.00 paid)",
+      "Family ceiling: 2,100.00 left (1,900.00 of 4,000.00 paid)",
+      "Member Deductible paid Left Total paid Left to ceiling office visits left",
+      "Ann 0.00 100.00 1,900.00 100.00 2",
+    ]
+  })
+}
+
+// The deductible's line once Ann has met just her ceiling, and Bob has made this claim.
+fn line_with_bob(service: Str, amount: Int) -> Text {
+  write_visits(["Ann", "Bob"], [("Ann", "drug", 9000), ("Bob", service, amount)])
+  printed_by("status plan home")[7]
+}
+
+test "no member can be charged the deductible once each has met it or their ceiling"
+    with scenarios {
+  with_services(() => {
+    expect line_with_bob("-", 500)
+      == "Family deductible: 700.00 left (500.00 of 1,200.00 paid), but no member can be charged it"
+    expect line_with_bob("-", 499) == "Family deductible: 701.00 left (499.00 of 1,200.00 paid)"
+    expect line_with_bob("drug", 9000)
+      == "Family deductible: not met, but the ceiling is (0.00 of 1,200.00 paid)"
+  })
+}
+
 test "a service's name can't send control characters to the terminal" with scenarios {
   with_tool(() => {
     write_file("plan", services_plan_json.replace("office", `o\u001b[2J`))
