@@ -9,17 +9,30 @@ pub type Month = Int where 1 <= it <= 4
 pub type Person = ann | bob | cal
 pub type Label = inside | outside
 
-pub data Bill { person: Person, month: Month, label: Label, cents: Cents }
-pub data Charge { bill: Bill, deductible: Int, total: Int }
+pub type Care = office | drug
+pub type FewVisits = Int where 1 <= it <= 3
+
+pub data Bill { person: Person, month: Month, label: Label, cents: Cents, care: Care? = none }
+pub data Charge { bill: Bill, deductible: Int, copay: Int, total: Int }
+
+// A service's terms. A network has an offer, or none, for each kind of care.
+pub data Offer { skips: Bool, copay: Cents, percent: Percent, visits: FewVisits? = none }
 
 // Each threshold is drawn as a step up from those below it, so every draw is a valid plan.
-pub data Draw { base: Cents, family_step: Cents, ceiling_steps: (Cents, Cents)?, percent: Percent }
+pub data Draw {
+  base: Cents,
+  family_step: Cents,
+  ceiling_steps: (Cents, Cents)?,
+  percent: Percent,
+  offers: [Offer?; 2] = [none, none],
+}
 
 pub data Model {
   own_deductible: Int,
   family_deductible: Int,
   ceilings: (Int, Int)?,
   percent: Percent,
+  offers: [Offer?; 2],
 }
 
 pub fn Draw.model(self) -> Model {
@@ -30,20 +43,52 @@ pub fn Draw.model(self) -> Model {
       ((own, family)) => (@base + own, @base + max(@family_step, own) + family)
     ),
     percent: @percent,
+    offers: @offers,
   }
 }
 
-// Charges a covered bill. With no person, it's for someone who has no thresholds of their own.
+pub fn Model.offer(self, care: Care) -> Offer? { @offers[Int(care)] }
+
+// How many more of a person's bills get an offer's terms, or none if they all do.
+pub fn Model.visits_left(
+  self,
+  history: [Charge],
+  label: Label,
+  person: Person?,
+  care: Care,
+) -> Int? {
+  offer = @offer(care) else return 0
+  var left: Int = try offer.visits
+  for charge in history {
+    bill = charge.bill
+    is_same = bill.label == label and person == bill.person and bill.care == care
+    if is_same and bill.cents > 0 and left > 0 { left -= 1 }
+  }
+
+  left
+}
+
+pub fn Model.terms(self, history: [Charge], label: Label, person: Person?, care: Care?) -> Offer {
+  ordinary = Offer { skips: false, copay: 0, percent: @percent }
+  named = care else return ordinary
+  offer = @offer(named) else return ordinary
+  if @visits_left(history, label, person, named) == 0 { ordinary } else { offer }
+}
+
+// Returns the deductible, the copay and the total that a covered bill is charged. With no person,
+// it's for someone who has no thresholds of their own.
 pub fn Model.charge(
   self,
   history: [Charge],
   label: Label,
   person: Person?,
   cents: Int,
-) -> (Int, Int) {
+  care: Care? = none,
+) -> (Int, Int, Int) {
+  offer = @terms(history, label, person, care)
   family = history.filter(charge => charge.bill.label == label)
   own = family.filter(charge => person == charge.bill.person)
-  var deductible = 0, total = 0, hundredths = 0
+  var deductible = 0, copay = 0, total = 0, hundredths = 0
   for _ in 0..cents {
     if @ceilings is some((own_ceiling, family_ceiling)) {
       if person is not none and own.sum(charge => charge.total) + total == own_ceiling { break }
@@ -54,15 +99,22 @@ pub fn Model.charge(
       person is not none and own.sum(charge => charge.deductible) + deductible == @own_deductible
 
     is_family_met = family.sum(charge => charge.deductible) + deductible == @family_deductible
-    if is_own_met or is_family_met { hundredths += @percent } else { deductible += 1 }
-    total = deductible + (hundredths + 50) / 100
+    if not (offer.skips or is_own_met or is_family_met) {
+      deductible += 1
+    } else if copay < offer.copay {
+      copay += 1
+    } else {
+      hundredths += offer.percent
+    }
+
+    total = deductible + copay + (hundredths + 50) / 100
   }
 
-  (deductible, total)
+  (deductible, copay, total)
 }
 
 // What remains is what a claim larger than any threshold would cost at 100%.
 pub fn Model.remaining(self, history: [Charge], label: Label, person: Person?) -> Remaining {
-  (deductible, total) = Model { ..self, percent: 100 }.charge(history, label, person, 121)
+  (deductible, _, total) = Model { ..self, percent: 100 }.charge(history, label, person, 121)
   Remaining { deductible: Money.units(deductible), ceiling: @ceilings.map(_ => Money.units(total)) }
 }

@@ -1,7 +1,7 @@
 // A plan and a household as JSON, and what each command should print for them, worked out from
 // cent_model.tests. The expected lines have one space between words, since main.tests has examples
 // that check how columns line up.
-import ./cent_model { Bill, Charge, Draw, Label, Model, Month, Person }
+import ./cent_model { Bill, Care, Charge, Draw, Label, Model, Month, Offer, Person }
 
 // A period can also start or end in the month before the plan year, or in the one after it.
 pub type PeriodMonth = Int where 0 <= it <= 5
@@ -42,6 +42,24 @@ fn Case.model(self, label: Label) -> Model {
   if label is :inside { @inside.model() } else { @outside.model() }
 }
 
+fn Case.lists(self, care: Care) -> Bool {
+  Label.all.any(label => @model(label).offer(care) is not none)
+}
+
+// A bill names its care only if some network lists it, since the whole file would be refused.
+fn Case.service(self, bill: Bill) -> Care? {
+  care = try bill.care
+  if @lists(care) { care } else { none }
+}
+
+pub fn Case.without_services(self) -> Case {
+  Case {
+    ..self,
+    inside: Draw { ..@inside, offers: [none, none] },
+    outside: Draw { ..@outside, offers: [none, none] },
+  }
+}
+
 fn Case.periods(self, person: Person) -> List<Period> {
   match @tenures[Int(person)] {
     :all_year => [Period { from: 1, through: none }]
@@ -53,6 +71,17 @@ fn limit_json(own: Int, family: Int) -> Text {
   object([("individual", dollars(own)), ("family", dollars(family))])
 }
 
+fn offer_json(offer: Offer) -> Text {
+  var fields: List<(Str, Text)> = [
+    ("skips_deductible", "{offer.skips}"),
+    ("copay", dollars(offer.copay)),
+    ("coinsurance_percent", "{offer.percent}"),
+  ]
+
+  if offer.visits is some(visits) { fields.push(("visits", "{visits}")) }
+  object(fields)
+}
+
 fn terms_json(model: Model) -> Text {
   var fields: List<(Str, Text)> = [
     ("deductible", limit_json(model.own_deductible, model.family_deductible)),
@@ -60,6 +89,12 @@ fn terms_json(model: Model) -> Text {
   ]
 
   if model.ceilings is some((own, family)) { fields.push(("ceiling", limit_json(own, family))) }
+  var services = List<(Str, Text)>()
+  for care in Care.all {
+    if model.offer(care) is some(offer) { services.push((care.name, offer_json(offer))) }
+  }
+
+  if not services.is_empty() { fields.push(("services", object(services))) }
   object(fields)
 }
 
@@ -74,19 +109,25 @@ fn period_json(period: Period) -> Text {
   object([("from", from), ("through", quoted(date(last)))])
 }
 
-fn bill_json(bill: Bill) -> Text {
-  object([
+fn Case.bill_json(self, bill: Bill) -> Text {
+  var fields: List<(Str, Text)> = [
     ("member", quoted(bill.person.name)),
     ("date", quoted(date(bill.month))),
     ("network", quoted(bill.label.name)),
     ("amount", dollars(bill.cents)),
-  ])
+  ]
+
+  if @service(bill) is some(care) { fields.push(("service", quoted(care.name))) }
+  object(fields)
 }
 
 pub fn Case.household_json(self) -> Text {
   members =
     Person.all.map(person => (person.name, "[{@periods(person).map(period_json).join(", ")}]"))
-  object([("members", object(members)), ("claims", "[{@bills.map(bill_json).join(", ")}]")])
+  object([
+    ("members", object(members)),
+    ("claims", "[{@bills.map(bill => @bill_json(bill)).join(", ")}]"),
+  ])
 }
 
 fn Case.covers(self, person: Person, month: Month) -> Bool {
@@ -96,8 +137,9 @@ fn Case.covers(self, person: Person, month: Month) -> Bool {
 // This is none if the bill isn't covered.
 fn Case.charge(self, history: [Charge], bill: Bill) -> Charge? {
   if not @covers(bill.person, bill.month) { return none }
-  (deductible, total) = @model(bill.label).charge(history, bill.label, bill.person, bill.cents)
-  Charge { bill, deductible, total }
+  (deductible, copay, total) =
+    @model(bill.label).charge(history, bill.label, bill.person, bill.cents, bill.care)
+  Charge { bill, deductible, copay, total }
 }
 
 // What the first `count` bills were charged, leaving out those that aren't covered.
@@ -136,11 +178,33 @@ pub fn Case.status(self) -> List<Text> {
     charges = @history(@bills.size).filter(charge => charge.bill.label == label)
     lines.append(["", "Network {label}, {model.percent}% coinsurance"])
     lines.append(family_lines(model, charges, label, counted))
-    lines.push("Member Deductible paid Left Total paid Left to ceiling")
-    for person in Person.all { lines.push(member_line(model, charges, label, person)) }
+    limited = Care.all.filter(care => model.offer(care) is some(offer) and offer.visits is not none)
+    visits_headings = limited.map(care => " {care} visits left").join("")
+    lines.push("Member Deductible paid Left Total paid Left to ceiling{visits_headings}")
+    for person in Person.all {
+      visits = limited.filter_map(care => model.visits_left(charges, label, person, care))
+      lines.push(
+        member_line(model, charges, label, person) + visits.map(left => " {left}").join("")
+      )
+    }
+
+    for care in Care.all {
+      if model.offer(care) is some(offer) { lines.push(service_line(care, offer)) }
+    }
   }
 
   lines
+}
+
+fn service_line(care: Care, offer: Offer) -> Text {
+  order = if offer.skips { "skips" } else { "after" }
+  visits: Text = match offer.visits {
+    none => ""
+    some(1) => ", 1 visit each"
+    some(count) => ", {count} visits each"
+  }
+
+  "Service {care}: {order} the deductible, {dollars(offer.copay)} copay, {offer.percent}% coinsurance{visits}"
 }
 
 // What a family line ends with, given each counted member's payments and their threshold.
@@ -161,7 +225,13 @@ fn family_lines(model: Model, charges: [Charge], label: Label, counted: [Person]
     "not met, but the ceiling is {progress}"
   } else {
     payments = by_member.map(own => own.sum(charge => charge.deductible))
-    "{dollars(left)} left {progress}{ending(payments, model.own_deductible)}"
+    all_met = ending(payments, model.own_deductible)
+    can_be_charged = counted.any(person => model.charge(charges, label, person, 1).0 > 0)
+    if all_met == "" and counted.size > 0 and not can_be_charged {
+      "{dollars(left)} left {progress}, but no member can be charged it"
+    } else {
+      "{dollars(left)} left {progress}{all_met}"
+    }
   }
 
   ceiling = match model.ceilings {
@@ -187,7 +257,7 @@ fn member_line(model: Model, charges: [Charge], label: Label, person: Person) ->
     "met"
   } else if charges.sum(charge => charge.deductible) == model.family_deductible {
     "family met"
-  } else if is_family_ceiling_met {
+  } else if is_family_ceiling_met or model.ceilings?.0 == total {
     "ceiling met"
   } else {
     dollars(left.deductible.units)
@@ -204,22 +274,39 @@ fn member_line(model: Model, charges: [Charge], label: Label, person: Person) ->
 }
 
 pub fn Case.claims(self) -> List<Text> {
-  var lines: List<Text> = ["Date Member Network Amount Deductible Coinsurance Uncovered Insurer"]
+  has_services = Care.all.any(care => @lists(care))
+  var lines: List<Text> = if has_services {
+    ["Date Member Network Service Amount Deductible Copay Coinsurance Uncovered Insurer"]
+  } else {
+    ["Date Member Network Amount Deductible Coinsurance Uncovered Insurer"]
+  }
+
   for index, bill in @bills {
-    shares: List<Int> = match @charge(@history(index), bill) {
-      some(paid) => [paid.deductible, paid.total - paid.deductible, 0, bill.cents - paid.total]
-      none => [0, 0, bill.cents, 0]
+    var shares: List<Int> = match @charge(@history(index), bill) {
+      some(paid) => {
+        coinsurance = paid.total - paid.deductible - paid.copay
+        [paid.deductible, paid.copay, coinsurance, 0, bill.cents - paid.total]
+      }
+      none => [0, 0, 0, bill.cents, 0]
     }
 
-    amounts = shares.map(dollars).join(" ")
-    lines.push("{date(bill.month)} {bill.person} {bill.label} {dollars(bill.cents)} {amounts}")
+    var start = "{date(bill.month)} {bill.person} {bill.label}"
+    if has_services {
+      start.add(if @service(bill) is some(care) { " {care}" } else { " -" })
+    } else {
+      _ = shares.remove(1)
+    }
+
+    lines.push("{start} {dollars(bill.cents)} {shares.map(dollars).join(" ")}")
   }
 
   lines
 }
 
-pub fn preview_options(next: Bill) -> Text {
+pub fn Case.preview_options(self, next: Bill) -> Text {
+  service: Text = if @service(next) is some(care) { " --service {care}" } else { "" }
   "--member {next.person} --date {date(next.month)} --network {next.label} --amount {dollars(next.cents)}"
+    + service
 }
 
 fn part_line(name: Str, cents: Int, member_pays: Int) -> Text {
@@ -231,12 +318,15 @@ pub fn Case.preview(self, next: Bill) -> List<Text> {
   var parts = List<(Text, Int, Int)>()
   if @charge(history, next) is some(paid) {
     model = @model(next.label)
-    rest = next.cents - paid.deductible
-    room = model.remaining(history, next.label, next.person).ceiling
-      .map(left => left.units - paid.deductible)
-    shared = shared_part(rest, room, model.percent)
+    percent = model.terms(history, next.label, next.person, next.care).percent
+    in_full = paid.deductible + paid.copay
+    rest = next.cents - in_full
+    room =
+      model.remaining(history, next.label, next.person).ceiling.map(left => left.units - in_full)
+    shared = shared_part(rest, room, percent)
     parts.push(("Deductible", paid.deductible, paid.deductible))
-    parts.push(("Shared at {model.percent}%", shared, paid.total - paid.deductible))
+    parts.push(("Copay", paid.copay, paid.copay))
+    parts.push(("Shared at {percent}%", shared, paid.total - in_full))
     parts.push(("Beyond the ceiling", rest - shared, 0))
   } else {
     parts.push(("Not a member on {date(next.month)}", next.cents, next.cents))

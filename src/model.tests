@@ -1,18 +1,30 @@
 // Compares a Household with the model in cent_model.tests. It imports the library by name, so it
 // sees only what a caller does.
-import deductibles { Claim, Household, Limit, Membership, Money, Plan, Terms }
+import deductibles { Claim, Household, Limit, Membership, Money, Plan, Service, Terms }
 import time { Date }
-import ./cent_model { Bill, Charge, Draw, Model, Month, Person }
+import ./cent_model { Bill, Care, Charge, Draw, Model, Month, Person }
 
 fn limit(own: Int, family: Int) -> Limit {
   Limit { individual: Money.units(own), family: Money.units(family) }
 }
 
 fn terms_of(model: Model) -> Terms {
+  var services = Map<Text, Service>()
+  for care in Care.all {
+    offer = model.offer(care) else continue
+    services[care.name] = Service {
+      skips_deductible: offer.skips,
+      copay: Money.units(offer.copay),
+      coinsurance_percent: offer.percent,
+      visits: offer.visits.map(count => Int(count)),
+    }
+  }
+
   Terms {
     deductible: limit(model.own_deductible, model.family_deductible),
     coinsurance_percent: model.percent,
     ceiling: model.ceilings.map(((own, family)) => limit(own, family)),
+    services,
   }
 }
 
@@ -41,13 +53,22 @@ fn household_with(inside: Model, outside: Model) -> Household {
 
 test "a household agrees with the model" (inside: Draw, outside: Draw, bills: List<Bill>) {
   var home = household_with(inside.model(), outside.model()), history = List<Charge>()
+  listed =
+    Care.all.filter(care => [inside, outside].any(draw => draw.model().offer(care) is not none))
   for bill in bills {
     model = if bill.label is :inside { inside.model() } else { outside.model() }
-    next = Claim {
+    var next = Claim {
       member: bill.person.name,
       date: first_of(bill.month),
       network: bill.label.name,
       amount: Money.units(bill.cents),
+      service: bill.care.map(care => Text(care.name)),
+    }
+
+    // A bill for an unknown service is tried again without it.
+    if bill.care is some(care) and not listed.has(care) {
+      expect home.post(next) fails :unknown_service
+      next.service = none
     }
 
     previewed = home.preview(next)
@@ -55,9 +76,11 @@ test "a household agrees with the model" (inside: Draw, outside: Draw, bills: Li
     expect previewed == shares
     expect shares.insurer_pays.units == bill.cents - shares.member_pays.units
     if is_covered(bill) {
-      (deductible, total) = model.charge(history, bill.label, bill.person, bill.cents)
+      (deductible, copay, total) =
+        model.charge(history, bill.label, bill.person, bill.cents, bill.care)
       expect (shares.deductible.units, shares.member_pays.units) == (deductible, total)
-      history.push(Charge { bill, deductible, total })
+      expect shares.copay.units == copay
+      history.push(Charge { bill, deductible, copay, total })
     } else {
       expect shares.uncovered.units == bill.cents and shares.insurer_pays == 0
     }
@@ -66,6 +89,10 @@ test "a household agrees with the model" (inside: Draw, outside: Draw, bills: Li
     expect home.family_remaining(label) == model.remaining(history, bill.label, none)
     for person in Person.all {
       expect home.remaining_for(person.name, label) == model.remaining(history, bill.label, person)
+      for care in listed {
+        expect home.visits_left(person.name, label, care.name)
+          == model.visits_left(history, bill.label, person, care)
+      }
     }
   }
 }

@@ -1,7 +1,7 @@
 // These tests run the real main on a simulated machine.
 import server/scenarios { CommandResult, run_command, write_file }
-import ../cent_model { Bill, Draw }
-import ../command_model { Case, preview_options, single_spaced }
+import ../cent_model { Bill, Care, Draw, Offer }
+import ../command_model { Case, single_spaced }
 
 const plan_json: [u8] = embed "../../example/plan.json"
 const household_json: [u8] = embed "../../example/household.json"
@@ -594,13 +594,16 @@ fn printed_by(command: Str) -> List<Text> {
 fn check_commands(case: Case, next: Bill) {
   write_file("plan", case.plan_json())
   write_file("home", case.household_json())
-  expect printed_by("preview plan home {preview_options(next)}") == case.preview(next)
+  expect printed_by("preview plan home {case.preview_options(next)}") == case.preview(next)
   expect printed_by("status plan home") == case.status()
   expect printed_by("claims plan home") == case.claims()
 }
 
 test "each command prints what the model does" (case: Case, next: Bill) with scenarios {
-  with_tool(() => check_commands(case, next))
+  with_tool(() => {
+    check_commands(case, next)
+    check_commands(case.without_services(), next)
+  })
 }
 
 // Drawn cases can miss a threshold that's met to the cent. Here a member's deductible is 3 cents
@@ -620,6 +623,40 @@ test "each command prints what the model does, on both sides of every threshold"
 
           next = Bill { person: :cal, month: 4, label: :inside, cents: 10 }
           check_commands(Case { inside, outside, bills }, next)
+        }
+      }
+    }
+  })
+}
+
+// The same thresholds. Ann can meet her ceiling with none of her deductible, and Bob's second visit
+// has the ordinary terms.
+test "each command prints what the model does, on both sides of every threshold, with services"
+    with scenarios {
+  office = Offer { skips: each(true, false), copay: 2, percent: 0, visits: 1 }
+  drug = Offer { skips: true, copay: 1, percent: 50 }
+  inside = Draw {
+    base: 3,
+    family_step: 4,
+    ceiling_steps: (2, 2),
+    percent: 50,
+    offers: [office, drug],
+  }
+
+  outside = Draw { base: 1, family_step: 0, ceiling_steps: none, percent: 30 }
+  with_tool(() => {
+    for ann in [0, 1, 7, 8, 12] {
+      for first in [0, 1, 4] {
+        for second in [0, 2, 3, 7] {
+          bills: List<Bill> = [
+            Bill { person: :ann, month: 3, label: :inside, cents: ann, care: Care.drug },
+            Bill { person: :bob, month: 2, label: :inside, cents: first, care: Care.office },
+            Bill { person: :bob, month: 1, label: :inside, cents: second, care: Care.office },
+          ]
+
+          next = Bill { person: :bob, month: 4, label: :inside, cents: 10, care: Care.office }
+          case = Case { inside, outside, tenures: [:all_year, :all_year, :during([])], bills }
+          check_commands(case, next)
         }
       }
     }
