@@ -35,9 +35,21 @@ pub type Counters {
   claim @family.deductible == @by_member.values().sum(paid => paid.deductible)
   claim @family.total == @by_member.values().sum(paid => paid.total)
 
+  // Nobody has used more visits than a service has.
+  claim every key, used in @visits_used {
+    @terms.services.get(key.1) is some(service)
+      and service.visits is some(visits)
+      and 1 <= used <= visits
+  }
+
 pub fn Counters.new(terms: Terms) -> Counters {
-  claim result.terms == terms and result.family == Paid {}
+  claim identical(result.terms, terms) and result.family == Paid {}
   claim every member: Text { result.paid_by(member) == Paid {} }
+  claim every member: Text {
+    every name: Text {
+      is_visits_left(result.visits_left(member, name), terms, name, 0)
+    }
+  }
 
   Counters { terms }
 }
@@ -118,6 +130,13 @@ pub fn Counters.visits_left(self, member: Str, name: Str) -> Int? {
   service.visits.map(visits => visits - (@visits_used.get((member, name)) else 0))
 }
 
+// `left` is exact for a member who has made this many visits, including any past the limit.
+pub spec fn is_visits_left(left: Int?, terms: Terms, name: Str, made: Int) -> Bool {
+  service = terms.services.get(name) else return left == 0
+  visits = service.visits else return left is none
+  left is some(count) and count == max(visits - made, 0)
+}
+
 // The terms that the member's next covered claim gets if it names this service, or names none.
 internal fn Counters.terms_for(self, member: Str, service: Str?) -> Service {
   if service is some(name) and @visits_left(member, name) != 0 { return @terms.services[name] }
@@ -161,7 +180,7 @@ pub spec fn Counters.would_overflow(self, member: Str, amount: Money, service: S
 // Splits the member's next covered claim, and counts what they pay and any visit that it uses.
 pub fn Counters.add(edit self, member: Str, amount: Money, service: Str? = none) -> Split
     fails TotalTooLarge {
-  claim @terms == old @terms
+  claim identical(@terms, old @terms)
   claim if fails { identical(self, old self) }
   claim if succeeds {
     result == (old self).preview(member, amount, service)
@@ -171,6 +190,19 @@ pub fn Counters.add(edit self, member: Str, amount: Money, service: Str? = none)
 
   claim every other: Text {
     other == member or @paid_by(other) == (old self).paid_by(other)
+  }
+
+  // A claim above 0.00 uses one of its member's visits for its service, if any is left.
+  claim every other: Text {
+    every name: Text {
+      before = (old self).visits_left(other, name)
+      is_visit = succeeds and other == member and service == name and amount > 0
+      if is_visit and before is some(left) and left > 0 {
+        @visits_left(other, name) is some(after) and after == left - 1
+      } else {
+        @visits_left(other, name) == before
+      }
+    }
   }
 
   next = @preview(member, amount, service)

@@ -6,7 +6,7 @@ import json { Json }
 import time { Date }
 import ./counters { Counters }
 import ./split { Remaining, Split }
-import ./terms { Money, Terms }
+import ./terms { Money, Service, Terms }
 
 // One year of a plan, with the terms for each network label.
 pub data Plan { from: Date, through: Date, networks: Map<Text, Terms> }
@@ -82,6 +82,20 @@ pub type Household {
     }
   }
 
+  // A member's visits left go by their own covered claims above 0.00, in that network.
+  claim every label, network in @networks {
+    every member: Text {
+      every name: Text {
+        counters.is_visits_left(
+          network.visits_left(member, name),
+          network.terms,
+          name,
+          @visits_by(member, label, name),
+        )
+      }
+    }
+  }
+
 spec fn Entry.agrees_with(self, members: Map<Text, List<Membership>>) -> Bool {
   spans = members.get(@filed.member) else return false
   if includes(spans, @filed.date) {
@@ -111,6 +125,30 @@ spec fn Household.deductible_by(self, member: Str, label: Str) -> Int {
 
 spec fn Household.spending_by(self, member: Str, label: Str) -> Int {
   @entries.sum(entry => if entry.filed.member == member { entry.spending_in(label) } else { 0 })
+}
+
+pub spec fn Household.visits_by(self, member: Str, label: Str, name: Str) -> Int {
+  @entries.count(entry => {
+    entry.filed.member == member
+      and entry.filed.network == label
+      and entry.filed.service == name
+      and entry.filed.amount > 0
+      and entry.split.uncovered == 0
+  })
+}
+
+// The terms that a covered claim is due in a network, by the claims that were posted before it.
+pub spec fn Household.terms_due(self, next: Claim, listed: Terms) -> Service {
+  ordinary = Service {
+    skips_deductible: false,
+    copay: 0,
+    coinsurance_percent: listed.coinsurance_percent,
+  }
+
+  name = next.service else return ordinary
+  service = listed.services.get(name) else return ordinary
+  visits = service.visits else return service
+  if @visits_by(next.member, next.network, name) < visits { service } else { ordinary }
 }
 
 // What the posted claims charge, added up, never passes a threshold.
@@ -210,6 +248,17 @@ pub fn Household.family_remaining(self, label: Str) -> Remaining fails Refusal {
 // How many more of a member's claims in a network get a service's terms, or none if there's no
 // limit. It's 0 if only another network lists the service.
 pub fn Household.visits_left(self, member: Str, label: Str, service: Str) -> Int? fails Refusal {
+  spec is_listed = any _, network in @networks { network.terms.services.has(service) }
+  claim succeeds == (@members.has(member) and @networks.has(label) and is_listed)
+  claim if succeeds {
+    counters.is_visits_left(
+      result,
+      @networks[label].terms,
+      service,
+      @visits_by(member, label, service),
+    )
+  }
+
   if not @members.has(member) { fail Refusal.unknown_member }
   network = @networks.get(label) else fail Refusal.unknown_network
   if not @has_service(service) { fail Refusal.unknown_service }
@@ -265,6 +314,17 @@ pub fn Household.preview(self, next: Claim) -> Split fails Refusal {
   claim if succeeds and not @covers(next.member, next.date) { result.uncovered == next.amount }
   claim if succeeds and @covers(next.member, next.date) {
     result == @networks[next.network].preview(next.member, next.amount, next.service)
+  }
+
+  // It gets its service's terms exactly when the network lists them and the member has a visit
+  // left.
+  claim if succeeds and @covers(next.member, next.date) {
+    network = @networks[next.network]
+    result == split.covered(
+      next.amount,
+      network.remaining_for(next.member),
+      @terms_due(next, network.terms),
+    )
   }
 
   if @refusal(next) is some(reason) { fail reason }

@@ -86,12 +86,15 @@ spec fn is_under(home: Household, plan: Plan) -> Bool {
     and every label: Text { home.networks.get(label)?.terms == plan.networks.get(label) }
 }
 
-// Every claim is for one of the members, in a network and the year of the plan, and together they
-// aren't above the largest amount.
+// Every claim is for one of the members, in a network and the year of the plan, with no service or
+// one that the plan lists, and together they aren't above the largest amount.
 spec fn is_countable(plan: Plan, file: HouseholdFile) -> Bool {
   file.claims.sum(filed => filed.amount.units) <= Int.max_value() and every filed in file.claims {
     file.members.has(filed.member)
       and plan.networks.has(filed.network)
       and plan.from <= filed.date <= plan.through
+      and if filed.service is some(name) {
+        any _, listed in plan.networks { listed.services.has(name) }
+      }
   }
 }

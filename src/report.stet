@@ -225,10 +225,21 @@ fn member_rows(network: Counters, members: [Text]) -> List<List<Text>> {
 
 // The services that have `visits`, in the plan's order.
 fn limited_services(network: Counters) -> List<Text> {
+  claim every name: Text {
+    result.has(name)
+      == (network.terms.services.get(name) is some(service) and service.visits is not none)
+  }
+
   network.terms.services.keys().filter(name => network.terms.services[name].visits is not none)
 }
 
 fn visits_cells(network: Counters, member: Str, limited: [Text]) -> List<Text> {
+  proved require every name in limited { network.visits_left(member, name) is not none }
+  claim result.size == limited.size
+  claim every index, name in limited {
+    network.visits_left(member, name) is some(left) and result[index] == left.with_commas()
+  }
+
   limited.map(name => (network.visits_left(member, name) else never).with_commas())
 }
 
