@@ -3,7 +3,7 @@
 set -eu
 scratch=$(mktemp -d)
 trap 'rm -rf "$scratch"' EXIT
-cp example/plan.json "$scratch"
+cp example/plan.json example/services_plan.json "$scratch"
 cd "$scratch"
 
 members=10000
@@ -37,3 +37,17 @@ grep -qE '^Total +100\.00 +40\.00 +60\.00$' out
 sed 's/"individual": 1000/"individual": 0/' plan.json > none_own.json
 "$PROGRAM" status none_own.json household.json > out
 grep -qxF 'Family deductible: 2,000.00 left (0.00 of 2,000.00 paid), but every member has met their own' out
+
+# Each member has many claims for an office visit, of which only two get its terms.
+sed 's/"network": "out"/"network": "in"/; s/"amount"/"service": "office", "amount"/' household.json > visits.json
+sed 's/"family": 4000/"family": 900000000/' services_plan.json > roomy.json
+"$PROGRAM" status roomy.json visits.json > out
+[ "$(grep -cE '^m[0-9]+ .* 0$' out)" = "$members" ]
+
+"$PROGRAM" claims roomy.json visits.json > out
+totals=$(tr -d , < out | awk 'NR > 1 { deductible += $6; copay += $7 } END { print deductible, copay }')
+[ "$totals" = "1200 $((members * 2 * 30))" ]
+
+"$PROGRAM" preview roomy.json visits.json --member m9999 --date 2027-06-01 --network in --service office \
+  --amount 100 > out
+grep -qE '^Shared at 20% +100\.00 +20\.00 +80\.00$' out
