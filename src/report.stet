@@ -102,15 +102,15 @@ fn family_deductible(network: Counters, counted: [Text]) -> Text {
   } else {
     quoted = network.family_remaining().deductible
     line = "{money(quoted)} left {progress}"
-    quoted > 0
-      and result
-        == if has_ending {
-          "{line}{all_met_ending}"
-        } else if is_unchargeable {
-          "{line}{unchargeable_ending}"
-        } else {
-          line
-        }
+    tail = if has_ending {
+      all_met_ending
+    } else if is_unchargeable {
+      unchargeable_ending
+    } else {
+      ""
+    }
+
+    quoted > 0 and result == "{line}{tail}"
   }
 
   // No other line can be mistaken for one with an ending.
@@ -122,11 +122,9 @@ fn family_deductible(network: Counters, counted: [Text]) -> Text {
   left = network.family_remaining().deductible
   state = if left == 0 and paid < limit { "not met, but the ceiling is" } else { left_or_met(left) }
   own_limit = network.terms.deductible.individual
-  ending = if needs_ending(
-    left,
-    counted,
-    member => network.paid_by(member).deductible == own_limit,
-  ) {
+  is_all_met =
+    needs_ending(left, counted, member => network.paid_by(member).deductible == own_limit)
+  ending = if is_all_met {
     all_met_ending
   } else if needs_ending(left, counted, member => network.remaining_for(member).deductible == 0) {
     unchargeable_ending
@@ -194,14 +192,15 @@ fn member_rows(network: Counters, members: [Text]) -> List<List<Text>> {
   // Below the headings, each member has one row, which has their own amounts.
   claim result.size == 1 + members.size
   claim every index, member in members {
-    result[1 + index]
-      == [
-        member,
-        money(network.paid_by(member).deductible),
-        deductible_left(network, member),
-        money(network.paid_by(member).total),
-        ceiling_left(network, member),
-      ] + visits_cells(network, member, limited_services(network))
+    own: List<Text> = [
+      member,
+      money(network.paid_by(member).deductible),
+      deductible_left(network, member),
+      money(network.paid_by(member).total),
+      ceiling_left(network, member),
+    ]
+
+    result[1 + index] == own + visits_cells(network, member, limited_services(network))
   }
 
   limited = limited_services(network)
