@@ -6,7 +6,8 @@ claim wherever it crosses a threshold, reports what remains, and previews the ne
 
 A covered claim has up to three parts. The member pays all of it until their own or the family's
 deductible is met. Then they pay a percentage, until their own or the family's ceiling is met. The
-insurer pays the rest. NOTES.md lists the choices that were made where the spec is silent.
+insurer pays the rest. A [service](#services) can add a copay, or skip the deductible. NOTES.md lists
+the choices that were made where the spec is silent.
 
 ## The command
 `stet build src/deductibles/main.stet` writes the program to tmp/deductibles. It only reads its two
@@ -75,6 +76,55 @@ Both are JSON. Start from [example/plan.json](example/plan.json) and
   count. `from` and `through` are both covered days, and a current member has no `through`. A claim
   on any other day is uncovered: the member pays it all, and it counts toward nothing.
 
+### Services
+A network may give some kinds of care terms of their own, as
+[example/services_plan.json](example/services_plan.json) does:
+
+    "in": {
+      "deductible": {"individual": 500, "family": 1200},
+      "coinsurance_percent": 20,
+      "ceiling": {"individual": 2000, "family": 4000},
+      "services": {
+        "preventive": {"skips_deductible": true, "copay": 0, "coinsurance_percent": 0},
+        "office": {"skips_deductible": true, "copay": 30, "coinsurance_percent": 0, "visits": 2},
+        "emergency": {"skips_deductible": false, "copay": 250, "coinsurance_percent": 20},
+        "drug": {"skips_deductible": true, "copay": 10, "coinsurance_percent": 25}
+      }
+    }
+
+A claim names one with `"service": "office"`, and a preview with `--service office`. The member pays
+what's left of the deductible unless the service skips it, then the copay, and then the service's
+percentage of the rest. All three count toward the ceilings and stop at them. Only the first counts
+toward the deductibles.
+
+Only `visits` may be left out. With it, each member gets the service's terms on that many covered
+claims above 0.00. Later ones have the network's ordinary terms, and so does a claim for a service
+that only another network lists. A name that no network lists is refused.
+
+`preview` shows a copay in a row of its own, `claims` gains the columns `Service` and `Copay`, and
+`status` lists the services and the visits left:
+
+    $ tmp/deductibles status example/services_plan.json example/services_household.json
+    ...
+    Network in, 20% coinsurance
+    Family deductible: 700.00 left (500.00 of 1,200.00 paid)
+    Family ceiling: 3,280.00 left (720.00 of 4,000.00 paid)
+    Member  Deductible paid    Left  Total paid  Left to ceiling  office visits left
+    Ann              500.00     met      690.00         1,310.00                   0
+    Bob                0.00  500.00        0.00         2,000.00                   2
+    Cal                0.00  500.00       30.00         1,970.00                   1
+    Service preventive: skips the deductible, 0.00 copay, 0% coinsurance
+    Service office: skips the deductible, 30.00 copay, 0% coinsurance, 2 visits each
+    Service emergency: after the deductible, 250.00 copay, 20% coinsurance
+    Service drug: skips the deductible, 10.00 copay, 25% coinsurance
+    ...
+
+Care that skips the deductible can take someone to their ceiling without meeting their deductible.
+Their row then says "ceiling met". Once every member has met one or the other, and not all have met
+their deductible, the family's line says:
+
+    Family deductible: 1,200.00 left (0.00 of 1,200.00 paid), but no member can be charged it
+
 ## The library
 In your own project, run `stet add DIR benefits/deductibles`, where DIR is this folder, and write
 `import benefits/deductibles`. [deductibles.stet](deductibles.stet) lists its types, and
@@ -87,6 +137,9 @@ In your own project, run `stet add DIR benefits/deductibles`, where DIR is this 
 | `home.preview(next)` | Gives the same answer, without counting the claim |
 | `home.remaining_for(member, label)` | The most that a member can still be charged on covered claims in a network |
 | `home.family_remaining(label)` | The same for the whole family, by the family's thresholds alone |
+| `home.visits_left(member, label, service)` | How many more of a member's claims get a service's terms: none if there's no limit, and 0 if only another network lists it |
+
+`Terms.services` and `Claim.service` may be left out. A `Split` has the claim's `copay`.
 
 To read a `Plan` from JSON, use `json.decode_strict`. `json.decode` skips a misspelled `ceiling`,
 which leaves the network with none.
@@ -95,8 +148,13 @@ which leaves the network with none.
 **The library.** For every plan, household and sequence of claims that it's given:
 
 - The member's and the insurer's shares add up to each claim exactly, and neither is negative.
-- On a covered claim, the member pays what's left of the deductible and the plan's percentage of the
-  rest, up to what's left of the ceiling. A claim that crosses it is cut at the nearest cent.
+- On a covered claim, the member pays what's left of the deductible unless their terms skip it, then
+  any copay, and then their terms' percentage of the rest, up to what's left of the ceiling. A claim
+  that crosses it is cut at the nearest cent.
+- A covered claim gets a service's terms exactly when it names one that its network lists, and its
+  member has made fewer covered claims above 0.00 for it there than any `visits` that it has.
+  Otherwise it gets the ordinary terms. The visits that are reported as left are exact.
+- No copay, and nothing paid on a claim that skips the deductible, counts toward a deductible.
 - Nobody pays more toward a deductible once their own or the family's is met.
 - In each network, a member's payments on covered claims never add up to more than their ceiling,
   nor the family's to more than the family's.
@@ -109,9 +167,9 @@ which leaves the network with none.
   covered claim is charged more than the family was told it had left, and what the family has left
   never goes up.
 - A preview gives the same shares, or the same refusal, as posting the claim would.
-- A claim is refused exactly when its member or network is unknown, its date is outside the plan
-  year, or what the member owes would take the family's total past the largest amount. The reason
-  that's given is true of the claim.
+- A claim is refused exactly when its member or network is unknown, it names a service that no
+  network lists, its date is outside the plan year, or what the member owes would take the family's
+  total past the largest amount. The reason that's given is true of the claim.
 
 **Reading the files.** These start from a file's bytes.
 
@@ -119,8 +177,9 @@ which leaves the network with none.
   accepted.
 - The household that's read has that plan's year and terms, the file's members, and exactly the
   file's claims, in the file's order.
-- Once its JSON has been read, a household is accepted if each claim has a known member and network
-  and a date in the plan year, and the claims together aren't above the largest amount.
+- Once its JSON has been read, a household is accepted if each claim has a known member and network,
+  a known service or none, and a date in the plan year, and the claims together aren't above the
+  largest amount.
 
 **The reports.** These stop at single lines and at the rows of each table.
 
@@ -131,29 +190,36 @@ which leaves the network with none.
 - A family line that shows an amount left says that every member has met their own exactly when
   someone is covered on a day of the plan year, and all who are have met it. When it says so, the next
   claim in that network isn't charged any of that amount, whoever it's for.
-- Each member's row has their own amounts. Every period of membership is listed, or else "never".
-- `claims` has one row for each claim, in order, with that claim's shares.
+- Otherwise, a deductible line that shows an amount left says that no member can be charged it exactly
+  when someone is covered on a day of the plan year, and all who are have met their own deductible or
+  their own ceiling. Then too, the next claim in that network isn't charged any deductible.
+- Each member's row has their own amounts, and their visits left for each service that has `visits`.
+  Every period of membership is listed, or else "never".
+- `claims` has one row for each claim, in order, with that claim's shares. The rows have the service
+  and the copay exactly when some network lists a service.
 - `preview` has one row for each part that isn't empty, and then the total. The percentage that it
-  names is that of the claim's network, and is the one that's charged.
+  names is that of the claim's terms, and is the one that's charged.
 
 The library, the reading of JSON and the reports never panic, short of running out of memory.
 
 ### Only tested
 - Putting the lines and rows together: the headings, the columns, the top line of `status` and each
   network's first line, and that every network's section has its own lines and all the members.
+- The line for each service in `status`, that services come in the plan's order, and that each count of
+  visits is under its own heading.
 - How an amount, a date or a period is written, and the words of a family line's ending.
 - The command line, opening the files, printing, exit codes and the wording of errors.
-- Which reason is given for a claim that has several faults.
-- Which plans and memberships count as valid, such as that a ceiling may equal its deductible, and
+- Which reason is given for a claim that has several faults, or when `visits_left` fails.
+- Which plans, services and memberships count as valid, such as that a ceiling may equal its deductible, and
   that a plan year may last a full twelve months.
 - What the files' fields are called, and which of them can't be left out.
 - That another project can add and import the library, and panics if it builds too long a plan year.
 
 The library is also compared with a model that charges claims a cent at a time. So is every word
-that the three commands print, on generated households of three, with two networks and small
-amounts.
+that the three commands print, on generated households of three, with two networks, up to two
+services and small amounts.
 
 ### Checked at run time
-That amounts, dates and thresholds make sense, as they come in. The command refuses a file that has
+That amounts, dates, thresholds and visits make sense, as they come in. The command refuses a file that has
 a bad one. A caller of the library who builds one, such as a `Limit` whose amounts are swapped or
 a `Plan` that's longer than a year, panics there. One who needs a failure reads it as JSON.
