@@ -30,14 +30,8 @@ None.
 - If the family's deductible line shows an amount left, someone counts, and nobody who counts can be
   charged any of it, but rule 10's ending doesn't apply, it ends ", but no member can be charged it".
 - Each network has its own thresholds, counters, services and visits.
-- On a service's terms, the member pays what's left of the deductible unless the service skips it,
-  then the copay or the rest of the claim if that's less, then the service's percentage of the rest.
-- A claim has its network's ordinary terms if it names no service, or one that only another network
-  lists, or one whose visits its member has used up.
 - A claim uses a visit even after a ceiling is met, but not if it's uncovered, refused, previewed or
   for 0.00.
-- The library gives 0 visits left for a service that only another network lists, since no claim there
-  gets its terms.
 - `claims` shows the service that a claim names, even if the claim had the ordinary terms.
 - A ceiling is the most that members pay on covered claims, the deductible and copays included. It
   can stop a copay partway, and a copay may be above it.
