@@ -1,7 +1,11 @@
 # Notes
 
 ## Open questions about the spec
-None.
+- What should a credit do if it's more than is left of its member's or the family's deductible? The
+  earlier plan's may have been higher. Counting it all would break rule 2, and could break rule 3.
+  So it counts only up to what's left, and the rest counts toward nothing, not even a ceiling. Its
+  line in `status` still has the amount that was reported, which is then more than the row gained.
+  Should the rest count toward the ceilings, and should the line say how much was counted?
 
 ## Rules that must always hold
 1. The member's and the insurer's shares add up to each claim exactly, and neither is negative.
@@ -9,8 +13,9 @@ None.
 3. Nobody's covered spending passes their ceiling, and the family's never passes the family's.
 4. What a member has paid stays in the family's total after they leave.
 5. A claim counts only for its own member and network, and only if they were covered that day.
-6. A preview shows exactly what the claim would cost if it came next, and changes nothing.
-7. A household holds exactly its file's claims, and counts them in the order listed.
+6. A preview shows exactly what the claim would cost if it came next, with credits too, and changes
+   nothing.
+7. A household holds exactly its file's credits and claims, and counts each in the order listed.
 8. What's reported as left is exact, and nothing is called "met" until the payments have reached it.
 9. No two claims that are dated twelve months or more apart ever count toward the same threshold.
 10. A family line in `status` that shows an amount left ends with ", but every member has met their
@@ -19,6 +24,7 @@ None.
 11. No copay, and nothing paid on a claim that skips the deductible, ever counts toward a deductible.
 12. No member gets a service's terms on more claims above 0.00 than its `visits`, and the visits
     shown as left are exact.
+13. A credit counts once, and only for its own member and network.
 
 ## Other rules
 - A plan year lasts from one day to twelve months, even a first one. `through` has to come before
@@ -36,6 +42,12 @@ None.
 - A ceiling is the most that members pay on covered claims, the deductible and copays included. It
   can stop a copay partway, and a copay may be above it.
 - Claims count in the order listed, and not by date. Two that are alike both count.
+- A credit counts as deductible that its member paid before the first claim, whatever their periods
+  of membership are. It isn't a claim, and uses no visit. Two that are alike both count.
+- In `status`, a member's credits in a network have one line if they come to more than 0.00. Their
+  sum is exact, even if it's above the largest amount.
+- A credit is refused for its member first, then its network, even if it's for 0.00. A refused credit
+  is named before a refused claim.
 - `status` shows amounts left for someone who has left.
 - A library caller who builds an invalid value panics. One who needs a failure reads it as JSON.
 - Amounts are whole cents, from 0 to 92,233,720,368,547,758.07. Coinsurance is a whole percentage,
@@ -56,7 +68,7 @@ None.
 - A claim with several faults is refused for its member first, then its network, then its service,
   then its date.
 - If a member's threshold and the family's are both met, `status` says "met" for that member.
-- One refused claim, or an unknown or repeated name in the JSON, refuses the whole file.
+- One refused credit or claim, or an unknown or repeated name in the JSON, refuses the whole file.
 - An option that's given twice is a wrong command line, and neither value is used.
 - A plan is refused if an individual threshold is above the family's, or a ceiling is below its
   deductible.
