@@ -14,6 +14,9 @@ pub type Membership = household.Membership
 pub type Claim = household.Claim
 pub type Entry = household.Entry
 pub type Refusal = household.Refusal
+pub type Credit = household.Credit
+pub type CreditEntry = household.CreditEntry
+pub type RefusedCredit = household.RefusedCredit
 
 pub type Terms = terms.Terms
 pub type Service = terms.Service

@@ -5,7 +5,7 @@ must not panic
 import ./split { Remaining, Split }
 import ./terms { Money, Service, Terms }
 
-// What has been paid on covered claims.
+// What has been paid on covered claims, or counted from credits.
 pub data Paid {
   deductible: Money = 0,
   total: Money = 0,  // the deductible, copays and coinsurance, which all count toward the ceiling
@@ -216,6 +216,19 @@ pub fn Counters.add(edit self, member: Str, amount: Money, service: Str? = none)
   }
 
   next
+}
+
+// Counts deductible that the member paid under an earlier plan, and returns how much of it counted.
+// That plan's deductible may have been higher, so anything above what's left counts toward nothing.
+internal fn Counters.credit(edit self, member: Str, amount: Money) -> Money {
+  // Credits come before claims, so there's room in the totals for whatever a deductible has left.
+  proved require @family.total == @family.deductible
+
+  counted = min(amount, @remaining_for(member).deductible)
+  paid = Split { member_pays: counted, insurer_pays: 0, deductible: counted }
+  @by_member[member] = @paid_by(member).plus(paid)
+  @family = @family.plus(paid)
+  counted
 }
 
 pub spec fn Paid.is_after(self, before: Paid, counted: Split) -> Bool {

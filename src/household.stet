@@ -43,6 +43,15 @@ pub data Claim { member: Text, date: Date, network: Text, amount: Money, service
 
 pub data Entry { filed: Claim, split: Split }
 
+// Deductible that a member paid under an earlier plan, as its insurer reported it.
+pub data Credit { member: Text, network: Text, amount: Money }
+
+// `counted` is less than was reported if the member's or the family's deductible had less left.
+pub data CreditEntry { reported: Credit, counted: Money }
+
+// `index` is the credit's position in the list, from 0.
+pub data RefusedCredit { index: Int, reason: Refusal }
+
 // A claim that's refused has no shares at all. Calling it uncovered would bill the member in full
 // for what is most likely a typing mistake, or a claim on another year's plan.
 pub table Refusal   | message: Str {
@@ -58,7 +67,8 @@ pub type Household {
   pub readonly through: Date,
   pub readonly members: Map<Text, List<Membership>>,  // someone who rejoins has several
   pub readonly networks: Map<Text, Counters>,
-  pub readonly entries: List<Entry> = [],  // in the order that they were posted
+  pub readonly credits: List<CreditEntry> = [],  // in the order that they were counted
+  pub readonly entries: List<Entry> = [],        // in the order that they were posted
 }
   claim @from <= @through and is_before_anniversary(@through, @from)
   claim every entry in @entries { entry.split.adds_up_to(entry.filed.amount) }
@@ -68,13 +78,14 @@ pub type Household {
   claim every entry in @entries { @from <= entry.filed.date <= @through }
   claim every entry in @entries { entry.agrees_with(@members) }
 
-  // The family's counters hold every covered claim that was posted, whoever has left since.
+  // The family's counters hold every credit, and every covered claim that was posted, whoever has
+  // left since.
   claim every label, network in @networks {
-    network.family.deductible.units == @entries.sum(entry => entry.deductible_in(label))
-      and network.family.total.units == @entries.sum(entry => entry.spending_in(label))
+    network.family.deductible.units == @family_deductible_in(label)
+      and network.family.total.units == @family_spending_in(label)
   }
 
-  // A member's counters hold their own covered claims, and nobody else's.
+  // A member's counters hold their own credits and covered claims, and nobody else's.
   claim every label, network in @networks {
     every member: Text {
       network.paid_by(member).deductible.units == @deductible_by(member, label)
@@ -119,12 +130,36 @@ spec fn Entry.spending_in(self, label: Str) -> Int {
   if @filed.network == label { @split.member_pays.units - @split.uncovered.units } else { 0 }
 }
 
+spec fn counted_in(credits: [CreditEntry], label: Str) -> Int {
+  credits.sum(credit => if credit.reported.network == label { credit.counted.units } else { 0 })
+}
+
+spec fn counted_for(credits: [CreditEntry], member: Str, label: Str) -> Int {
+  credits.sum(credit => {
+    is_own = credit.reported.member == member and credit.reported.network == label
+    if is_own { credit.counted.units } else { 0 }
+  })
+}
+
+spec fn Household.family_deductible_in(self, label: Str) -> Int {
+  counted_in(@credits, label) + @entries.sum(entry => entry.deductible_in(label))
+}
+
+spec fn Household.family_spending_in(self, label: Str) -> Int {
+  counted_in(@credits, label) + @entries.sum(entry => entry.spending_in(label))
+}
+
 spec fn Household.deductible_by(self, member: Str, label: Str) -> Int {
-  @entries.sum(entry => if entry.filed.member == member { entry.deductible_in(label) } else { 0 })
+  counted_for(@credits, member, label) + @entries.sum(entry => if entry.filed.member == member {
+    entry.deductible_in(label)
+  } else {
+    0
+  })
 }
 
 spec fn Household.spending_by(self, member: Str, label: Str) -> Int {
-  @entries.sum(entry => if entry.filed.member == member { entry.spending_in(label) } else { 0 })
+  counted_for(@credits, member, label)
+    + @entries.sum(entry => if entry.filed.member == member { entry.spending_in(label) } else { 0 })
 }
 
 pub spec fn Household.visits_by(self, member: Str, label: Str, name: Str) -> Int {
@@ -151,20 +186,20 @@ pub spec fn Household.terms_due(self, next: Claim, listed: Terms) -> Service {
   if @visits_by(next.member, next.network, name) < visits { service } else { ordinary }
 }
 
-// What the posted claims charge, added up, never passes a threshold.
+// What the credits count for and the posted claims charge, added up, never passes a threshold.
 pub proof fn no_threshold_is_passed(home: Household, member: Text, label: Text) {
   require home.networks.has(label)
 
   spec limits = home.networks[label].terms
   claim home.deductible_by(member, label) <= limits.deductible.individual.units
-  claim home.entries.sum(entry => entry.deductible_in(label)) <= limits.deductible.family.units
+  claim home.family_deductible_in(label) <= limits.deductible.family.units
   claim if limits.ceiling is some(ceiling) {
     home.spending_by(member, label) <= ceiling.individual.units
-      and home.entries.sum(entry => entry.spending_in(label)) <= ceiling.family.units
+      and home.family_spending_in(label) <= ceiling.family.units
   }
 }
 
-// Only a household's entries count toward its thresholds, and no two are twelve months apart.
+// No claims but a household's entries count toward its thresholds, and no two are a year apart.
 pub proof fn no_claims_are_a_year_apart(home: Household) {
   claim every one in home.entries {
     every other in home.entries { is_before_anniversary(other.filed.date, one.filed.date) }
@@ -174,6 +209,7 @@ pub proof fn no_claims_are_a_year_apart(home: Household) {
 pub fn Household.new(plan: Plan, take members: Map<Text, List<Membership>>) -> Household {
   claim result.from == plan.from and result.through == plan.through
   claim identical(result.members, old members) and result.entries.is_empty()
+  claim result.credits.is_empty()
   claim every label: Text {
     result.networks.get(label)?.terms == plan.networks.get(label)
   }
@@ -181,6 +217,30 @@ pub fn Household.new(plan: Plan, take members: Map<Text, List<Membership>>) -> H
   var networks = Map<Text, Counters>()
   for label, network_terms in plan.networks { networks[label] = Counters.new(network_terms) }
   Household { from: plan.from, through: plan.through, members, networks }
+}
+
+// Starts a plan year with deductible that was paid under an earlier plan. The credits count in the
+// order listed, each up to what's left of its member's and the family's deductible.
+pub fn Household.with_credits(
+  plan: Plan,
+  take members: Map<Text, List<Membership>>,
+  credits: [Credit],
+) -> Household fails RefusedCredit {
+  var home = Household.new(plan, members)
+  for index, credit in credits {
+    home.add_credit(credit) catch reason { fail RefusedCredit { index, reason } }
+  }
+
+  home
+}
+
+fn Household.add_credit(edit self, credit: Credit) fails Refusal {
+  proved require @entries.is_empty()
+
+  if not @members.has(credit.member) { fail Refusal.unknown_member }
+  edit network = @networks.get(credit.network) else fail Refusal.unknown_network
+  counted = network.credit(credit.member, credit.amount)
+  @credits.push(CreditEntry { reported: credit, counted })
 }
 
 pub fn Household.covers(self, member: Str, date: Date) -> Bool {
@@ -231,13 +291,13 @@ pub fn Household.remaining_for(self, member: Str, label: Str) -> Remaining fails
 pub fn Household.family_remaining(self, label: Str) -> Remaining fails Refusal {
   claim if @networks.has(label) { succeeds } else { fails :unknown_network }
 
-  // It's exact for the claims that were posted, and not just for the counters.
+  // It's exact for the credits and the claims that were posted, and not just for the counters.
   claim if succeeds {
     counters.is_left_for_family(
       result,
       @networks[label].terms,
-      @entries.sum(entry => entry.deductible_in(label)),
-      @entries.sum(entry => entry.spending_in(label)),
+      @family_deductible_in(label),
+      @family_spending_in(label),
     )
   }
 

@@ -11,8 +11,7 @@ fn visit(member: Str, service: Str, amount: Money, date: Str = "2027-03-02") -> 
   Claim { ..bill(member, date, amount), service }
 }
 
-// Ann stays all year, Bob leaves after June, and Cal is away from April through August.
-fn family() -> Household {
+fn family_plan() -> Plan {
   in_network = Terms {
     deductible: Limit { individual: 500, family: 800 },
     coinsurance_percent: 20,
@@ -29,12 +28,15 @@ fn family() -> Household {
     coinsurance_percent: 40,
   }
 
-  plan = Plan {
+  Plan {
     from: day("2027-01-01"),
     through: day("2027-12-31"),
     networks: Map.of_pairs([("in", in_network), ("out", out_of_network)]),
   }
+}
 
+// Ann stays all year, Bob leaves after June, and Cal is away from April through August.
+fn family() -> Household {
   var members = Map<Text, List<Membership>>()
   members["ann"] = [Membership { from: day("2020-01-01") }]
   members["bob"] = [Membership { from: day("2027-02-01"), through: day("2027-06-30") }]
@@ -43,7 +45,7 @@ fn family() -> Household {
     Membership { from: day("2020-01-01"), through: day("2027-03-31") },
   ]
 
-  Household.new(plan, members)
+  Household.new(family_plan(), members)
 }
 
 test "each network has its own counters" {
@@ -223,4 +225,57 @@ test "visits left are reported only for a known member, network and service" {
   expect home.visits_left("Ann", "inn", "ofice") fails :unknown_member
   expect home.visits_left("ann", "inn", "ofice") fails :unknown_network
   expect home.visits_left("ann", "in", "ofice") fails :unknown_service
+}
+
+fn credit(member: Str, amount: Money, network: Str = "in") -> Credit {
+  Credit { member, network, amount }
+}
+
+fn credited(credits: [Credit]) -> Household {
+  Household.with_credits(family_plan(), family().members, credits)
+}
+
+test "a credit counts toward the deductibles and ceilings of just its member and network" {
+  home = credited([credit("ann", 100), credit("ann", 100), credit("bob", 50, "out")])
+  expect home.remaining_for("ann", "in") == Remaining { deductible: 300, ceiling: 1800 }
+  expect home.remaining_for("bob", "in") == Remaining { deductible: 500, ceiling: 2000 }
+  expect home.family_remaining("in") == Remaining { deductible: 600, ceiling: 3800 }
+  expect home.remaining_for("ann", "out").deductible == 1000
+  expect home.remaining_for("bob", "out").deductible == 950
+}
+
+test "a credit isn't a claim, and claims carry on from it" {
+  var home = credited([credit("ann", 300)])
+  expect home.entries.is_empty() and home.visits_left("ann", "in", "office") == 2
+  next = bill("ann", "2027-03-02", 1000)
+  expect home.preview(next).member_pays == 360
+  expect home.post(next).member_pays == 360
+  expect home.networks["in"].paid_by("ann") == Paid { deductible: 500, total: 660 }
+}
+
+test "a credit above its member's deductible meets it, and the rest counts toward nothing" {
+  amount: Money = each(500, 500.01, 2000.01, 4000.01, Money.units(Int.max_value()))
+  home = credited([credit("ann", amount), credit("ann", amount)])
+  expect home.credits.map(entry => entry.counted) == [500, 0]
+  expect home.remaining_for("ann", "in") == Remaining { deductible: 0, ceiling: 1500 }
+  expect home.family_remaining("in") == Remaining { deductible: 300, ceiling: 3500 }
+}
+
+test "credits stop at the family's deductible, in the order listed" {
+  home = credited([credit("cal", 450), credit("ann", 450), credit("bob", 450)])
+  expect home.credits.map(entry => entry.counted) == [450, 350, 0]
+  expect home.networks["in"].paid_by("ann") == Paid { deductible: 350, total: 350 }
+  expect home.networks["in"].family == Paid { deductible: 800, total: 800 }
+}
+
+test "a credit is refused for its member and then its network, and its position is given" {
+  amount: Money = each(0, 1)
+  expect credited([
+    credit("ann", 1),
+    credit("Ann", amount, each("in", "inn")),
+  ]) fails RefusedCredit { index: 1, reason: :unknown_member }
+  expect credited([credit("ann", amount, "inn"), credit("Ann", 1)]) fails RefusedCredit {
+    index: 0,
+    reason: :unknown_network,
+  }
 }
