@@ -4,9 +4,13 @@
 must not panic
 
 import json { Json }
-import ./household { Claim, Household, Membership, Plan }
+import ./household { Claim, Credit, Household, Membership, Plan }
 
-data HouseholdFile { members: Map<Text, List<Membership>>, claims: List<Claim> = [] }
+data HouseholdFile {
+  members: Map<Text, List<Membership>>,
+  credits: List<Credit> = [],
+  claims: List<Claim> = [],
+}
 
 HouseholdFile is Json
 
@@ -34,8 +38,8 @@ pub fn read_plan(source: [u8]) -> Plan {
   decode<Plan>(source)
 }
 
-// Posts the claims in the order that they're listed. One refused claim fails the whole household,
-// because every share after it could be wrong.
+// Counts the credits and then posts the claims, in the order that they're listed. One that's
+// refused fails the whole household, because every share after it could be wrong.
 pub fn read_household(plan: Plan, source: [u8]) -> Household {
   claim if succeeds {
     any file: HouseholdFile {
@@ -49,7 +53,10 @@ pub fn read_household(plan: Plan, source: [u8]) -> Household {
 
   file = decode<HouseholdFile>(source)
   spec listed = file
-  var home = Household.new(plan, file.members)
+  var home = Household.with_credits(plan, file.members, file.credits) catch refused {
+    fail InvalidInput { path: "credits[{refused.index}]", reason: refused.reason.message }
+  }
+
   for index, next in file.claims {
     invariant home.entries.map(entry => entry.filed) == listed.claims[..index]
     invariant identical(home.members, listed.members) and is_under(home, plan)

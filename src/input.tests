@@ -192,3 +192,37 @@ test "a damaged household is read or refused, and never panics" (position: u16, 
   plan = read_plan(plan_json)
   _ = read_household(plan, source) catch e { expect not e.reason.is_empty() }
 }
+
+// Says why the example is refused once it has a second credit with these fields.
+fn problem_with_credit(fields: Str) -> Text {
+  credits = `"credits": [{"member": "Bob", "network": "in", "amount": 100}, {` + fields + "}], "
+  problem_after(`"claims"`, credits + `"claims"`).trim_prefix("credits[1]")
+}
+
+test problem_with_credit {
+  `"member": "Ann", "network": "in", "amount": 0`     => "accepted"
+  `"member": "Anne", "network": "in", "amount": 1`    => ": the household has no such member"
+  `"member": "Ann", "network": "inn", "amount": 1`    => ": the plan has no such network"
+  `"network": "in", "amount": 1`                      => ".member: is needed"
+  `"member": "Ann", "amount": 1`                      => ".network: is needed"
+  `"member": "Ann", "network": "in"`                  => ".amount: is needed"
+  `"member": "Ann", "network": "in", "amount": -1`    => ".amount: can't be negative"
+  `"member": "Ann", "network": "in", "amount": 0.001` => ".amount: must have at most 2 digits after the point"
+}
+
+test "credits count before the claims and are refused before them, wherever they are in the file" {
+  plan = read_plan(plan_json)
+  source = """
+    \{
+      "members": \{"Ann": [\{"from": "2027-01-01"}]},
+      "claims": [\{"member": "Ann", "date": "2027-01-01", "network": "in", "amount": 1000}],
+      "credits": [\{"member": "Ann", "network": "in", "amount": 300}]
+    }
+    """
+
+  expect read_household(plan, source).entries.map(entry => entry.split.member_pays) == [360]
+  expect read_household(plan, source.replace(`"in"`, `"inn"`)) fails InvalidInput {
+    path: "credits[0]",
+    reason: "the plan has no such network",
+  }
+}

@@ -585,6 +585,102 @@ test "a preview that names two services is refused" with scenarios {
   })
 }
 
+const example_members = `"Ann": [{"from": "2024-03-01"}], `
+  + `"Bob": [{"from": "2024-03-01", "through": "2027-06-30"}], "Cal": [{"from": "2027-02-10"}]`
+
+fn credit(member: Str, amount: Str) -> Text {
+  "\{\"member\": \"{member}\", \"network\": \"in\", \"amount\": {amount}}"
+}
+
+// Replaces "home" with a household that has these credits, and these claims in the network "in".
+fn write_credits(credits: [Text], claims: [(Str, Int)] = [], members: Str = example_members) {
+  listed = claims.map(((member, amount)) => {
+    "\{\"member\": \"{member}\", \"date\": \"2027-03-02\", \"network\": \"in\", \"amount\": {amount}}"
+  })
+
+  write_file(
+    "home",
+    "\{\"members\": \{{members}}, \"credits\": [{credits.join(",")}], \"claims\": [{listed.join(",")}]}",
+  )
+}
+
+test "a preview carries on from the credits in its network" with scenarios {
+  expected = """
+    Part                   Amount  Member pays  Insurer pays
+    Deductible             200.00       200.00          0.00
+    Shared at 20%        7,500.00     1,500.00      6,000.00
+    Beyond the ceiling   2,300.00         0.00      2,300.00
+    Total               10,000.00     1,700.00      8,300.00
+
+    """
+
+  with_tool(() => {
+    write_credits([credit("Bob", "100.00"), credit("Ann", "300.00")])
+    expect run_command("{ann_previews} --amount 10000") == CommandResult { stdout: expected }
+    expect printed_by("{ann_previews} --amount 1000").last() == "Total 1,000.00 360.00 640.00"
+    expect printed_by("{ann_previews.replace("network in", "network out")} --amount 1000").last()
+      == "Total 1,000.00 1,000.00 0.00"
+  })
+}
+
+test "credits count toward the family's deductible, and aren't listed as claims" with scenarios {
+  with_tool(() => {
+    write_credits([credit("Ann", "450"), credit("Bob", "450")], [("Cal", 1000)])
+    expect printed_by("claims plan home")[1..]
+      == ["2027-03-02 Cal in 1,000.00 300.00 140.00 0.00 560.00"]
+
+    lines = printed_by("status plan home")
+    expect lines[0] == "Plan year 2027-01-01 to 2027-12-31, 1 claim"
+    expect lines[8..14] == [
+      "Family deductible: met (1,200.00 of 1,200.00 paid)",
+      "Family ceiling: 2,660.00 left (1,340.00 of 4,000.00 paid)",
+      "Member Deductible paid Left Total paid Left to ceiling",
+      "Ann 450.00 family met 450.00 1,550.00",
+      "Bob 450.00 family met 450.00 1,550.00",
+      "Cal 300.00 family met 440.00 1,560.00",
+    ]
+  })
+}
+
+test "a credit counts for someone who left last year, and doesn't cover them" with scenarios {
+  with_tool(() => {
+    members = "{example_members}, \"Dee\": [{left_last_year}]"
+    write_credits([credit("Dee", "200")], [("Dee", 100)], members)
+    expect printed_by("status plan home")[9]
+      == "Family deductible: 1,000.00 left (200.00 of 1,200.00 paid)"
+    expect printed_by("claims plan home")[1] == "2027-03-02 Dee in 100.00 0.00 0.00 100.00 0.00"
+  })
+}
+
+test "every command refuses a file with a bad credit" with scenarios {
+  (second, problem) = each(
+    (`{"member": "Anne", "network": "in", "amount": 1}`, ": the household has no such member\n"),
+    (`{"member": "Ann", "network": "inn", "amount": 1}`, ": the plan has no such network\n"),
+    (`{"network": "in", "amount": 1}`, ".member: "),
+    (`{"member": "Ann", "amount": 1}`, ".network: "),
+    (`{"member": "Ann", "network": "in"}`, ".amount: "),
+    (`{"member": "Ann", "network": "in", "amount": -1}`, ".amount: "),
+    (`{"member": "Ann", "network": "in", "amount": 0.001}`, ".amount: "),
+    (`{"member": "Ann", "network": "in", "amount": 1, "date": "2027-03-02"}`, ".date: "),
+  )
+
+  with_tool(() => {
+    write_credits([credit("Bob", "100"), second])
+    result = run_command(each("status plan home", "claims plan home", preview))
+    expect result.exit_code == 1 and result.stdout == ""
+    expect result.stderr.starts_with("deductibles: home: credits[1]{problem}")
+  })
+}
+
+test "an empty list of credits changes no report" with scenarios {
+  with_tool(() => {
+    command = each("status plan home", "claims plan home", preview)
+    without = run_command(command)
+    write_file("home", household_json.replace(`"claims"`, `"credits": [], "claims"`))
+    expect without.exit_code == 0 and run_command(command) == without
+  })
+}
+
 fn printed_by(command: Str) -> List<Text> {
   result = run_command(command)
   expect result.exit_code == 0 and result.stderr == ""
