@@ -5,7 +5,7 @@ must not panic
 import printf
 import unicode
 import ./counters { Counters }
-import ./household { Claim, Entry, Household, Membership }
+import ./household { Claim, CreditEntry, Entry, Household, Membership }
 import ./split
 import ./terms { Money, Service }
 
@@ -18,6 +18,7 @@ pub fn status(home: Household) -> Text {
   var text = "Plan year {home.from} to {home.through}, {count}\n\n"
   text.add(unicode.format_table(coverage_rows(home), []))
   counted = home.members_in_year()
+  credited = credit_totals(home.credits)
   for label, network in home.networks {
     text.add("\nNetwork {printf.replace_control_chars(label)}, ")
     text.add("{network.terms.coinsurance_percent}% coinsurance\n")
@@ -27,6 +28,10 @@ pub fn status(home: Household) -> Text {
     var alignments: List<unicode.Align> = [:left]
     alignments.grow_to(progress[0].size, :right)
     text.add(unicode.format_table(progress, alignments))
+    for member, _ in home.members {
+      if credit_line(credited, member, label) is some(line) { text.add(line) }
+    }
+
     for name, service in network.terms.services {
       text.add("Service {printf.replace_control_chars(name)}: {describe_service(service)}\n")
     }
@@ -242,6 +247,24 @@ fn visits_cells(network: Counters, member: Str, limited: [Text]) -> List<Text> {
   limited.map(name => (network.visits_left(member, name) else never).with_commas())
 }
 
+// The cents that were reported, by member and network. No threshold limits them, so their sum may
+// not fit in a Money.
+fn credit_totals(credits: [CreditEntry]) -> Map<(Text, Text), i128> {
+  var totals = Map<(Text, Text), i128>()
+  for entry in credits {
+    credit = entry.reported
+    totals.get_or_insert((credit.member, credit.network), 0) += credit.amount.units
+  }
+
+  totals
+}
+
+fn credit_line(totals: Map<(Text, Text), i128>, member: Str, label: Str) -> Text? {
+  cents = totals.get((member, label)) else 0
+  if cents <= 0 { return none }
+  "Credit for {printf.replace_control_chars(member)}: {wide_money(cents)} from an earlier plan\n"
+}
+
 fn describe_service(service: Service) -> Text {
   start = if service.skips_deductible { "skips the deductible" } else { "after the deductible" }
   costs = "{start}, {money(service.copay)} copay, {service.coinsurance_percent}% coinsurance"
@@ -426,3 +449,5 @@ fn add_part(edit rows: List<List<Text>>, name: Str, amount: Money, member_pays: 
 }
 
 fn money(amount: Money) -> Text { amount.text().with_commas() }
+
+fn wide_money(cents: i128) -> Text { "{cents / 100}.{Int(cents % 100).zero_pad(2)}".with_commas() }

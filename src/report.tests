@@ -6,3 +6,7 @@ test money {
   1_234_567.80                 => "1,234,567.80"
   Money.units(Int.max_value()) => "92,233,720,368,547,758.07"
 }
+
+test "a sum of credits is written as any other amount is" (amount: Money) {
+  expect wide_money(amount.units) == money(amount)
+}

@@ -604,6 +604,91 @@ fn write_credits(credits: [Text], claims: [(Str, Int)] = [], members: Str = exam
   )
 }
 
+test "status counts credits, and lists them below their network's table" with scenarios {
+  expected = """
+    Network in, 20% coinsurance
+    Family deductible: 800.00 left (400.00 of 1,200.00 paid)
+    Family ceiling: 3,600.00 left (400.00 of 4,000.00 paid)
+    Member  Deductible paid    Left  Total paid  Left to ceiling
+    Ann              300.00  200.00      300.00         1,700.00
+    Bob              100.00  400.00      100.00         1,900.00
+    Cal                0.00  500.00        0.00         2,000.00
+    Credit for Ann: 300.00 from an earlier plan
+    Credit for Bob: 100.00 from an earlier plan
+    """
+
+  with_tool(() => {
+    write_credits([])
+    without = run_command("status plan home").stdout
+    [top, members, _, out] = without.split_text("\n\n").list() else panic("it has four sections")
+    expect top.ends_with(", 0 claims")
+    write_credits([credit("Bob", "100.00"), credit("Ann", "300.00")])
+    expect run_command("status plan home")
+      == CommandResult { stdout: "{top}\n\n{members}\n\n{expected}\n\n{out}" }
+  })
+}
+
+// The members' rows in the network "in", and the lines that follow them.
+fn rows_after(credits: [Text]) -> List<Text> {
+  write_credits(credits)
+  lines = printed_by("status plan home")[11..]
+  copy lines[..lines.find("") else lines.size]
+}
+
+test "a member's credits have one line, or none if they come to nothing" with scenarios {
+  with_tool(() => {
+    expect rows_after([credit("Ann", "120.25"), credit("Ann", "200.00"), credit("Cal", "0.00")])
+      == [
+        "Ann 320.25 179.75 320.25 1,679.75",
+        "Bob 0.00 500.00 0.00 2,000.00",
+        "Cal 0.00 500.00 0.00 2,000.00",
+        "Credit for Ann: 320.25 from an earlier plan",
+      ]
+  })
+}
+
+test "a credit's line has what was reported, and its row what was counted" with scenarios {
+  largest = credit("Bob", "92233720368547758.07")
+  with_tool(() => {
+    expect rows_after([credit("Cal", "2500"), largest, largest, credit("Ann", "450")]) == [
+      "Ann 200.00 family met 200.00 1,800.00",
+      "Bob 500.00 met 500.00 1,500.00",
+      "Cal 500.00 met 500.00 1,500.00",
+      "Credit for Ann: 450.00 from an earlier plan",
+      "Credit for Bob: 184,467,440,737,095,516.14 from an earlier plan",
+      "Credit for Cal: 2,500.00 from an earlier plan",
+    ]
+  })
+}
+
+test "a credit uses no visit, and its line comes before the services" with scenarios {
+  with_services(() => {
+    expect rows_after([credit("Ann", "300")])[..5] == [
+      "Ann 300.00 200.00 300.00 1,700.00 2",
+      "Bob 0.00 500.00 0.00 2,000.00 2",
+      "Cal 0.00 500.00 0.00 2,000.00 2",
+      "Credit for Ann: 300.00 from an earlier plan",
+      "Service preventive: skips the deductible, 0.00 copay, 0% coinsurance",
+    ]
+
+    expect parts_of("emergency", "1000") == [
+      "Deductible 200.00 200.00 0.00",
+      "Copay 250.00 250.00 0.00",
+      "Shared at 20% 550.00 110.00 440.00",
+      "Total 1,000.00 560.00 440.00",
+    ]
+  })
+}
+
+test "a name in a credit's line can't send control characters to the terminal" with scenarios {
+  name = `C\u001b[2J`
+  with_tool(() => {
+    write_credits([credit(name, "1")], members: example_members.replace("Cal", name))
+    printed = run_command("status plan home").stdout
+    expect printed.contains("Credit for C") and not printed.bytes.has(0x1b)
+  })
+}
+
 test "a preview carries on from the credits in its network" with scenarios {
   expected = """
     Part                   Amount  Member pays  Insurer pays
