@@ -15,6 +15,9 @@ pub type FewVisits = Int where 1 <= it <= 3
 pub data Bill { person: Person, month: Month, label: Label, cents: Cents, care: Care? = none }
 pub data Charge { bill: Bill, deductible: Int, copay: Int, total: Int }
 
+// A credit from an earlier plan.
+pub data Carried { person: Person, label: Label, cents: Cents }
+
 // A service's terms. A network has an offer, or none, for each kind of care.
 pub data Offer { skips: Bool, copay: Cents, percent: Percent, visits: FewVisits? = none }
 
@@ -111,6 +114,22 @@ pub fn Model.charge(
   }
 
   (deductible, copay, total)
+}
+
+// Each cent of a credit is paid as deductible, unless the person's or the family's is already met.
+pub fn Model.credit(self, history: [Charge], credit: Carried) -> Charge {
+  family = history.filter(charge => charge.bill.label == credit.label)
+  own = family.filter(charge => charge.bill.person == credit.person)
+  var paid = 0
+  for _ in 0..credit.cents {
+    if own.sum(charge => charge.deductible) + paid == @own_deductible { break }
+    if family.sum(charge => charge.deductible) + paid == @family_deductible { break }
+    paid += 1
+  }
+
+  // Nothing reads the month of a bill that has been charged.
+  bill = Bill { person: credit.person, month: 1, label: credit.label, cents: credit.cents }
+  Charge { bill, deductible: paid, copay: 0, total: paid }
 }
 
 // What remains is what a claim larger than any threshold would cost at 100%.

@@ -1,7 +1,7 @@
 // A plan and a household as JSON, and what each command should print for them, worked out from
 // cent_model.tests. The expected lines have one space between words, since main.tests has examples
 // that check how columns line up.
-import ./cent_model { Bill, Care, Charge, Draw, Label, Model, Month, Offer, Person }
+import ./cent_model { Bill, Care, Carried, Charge, Draw, Label, Model, Month, Offer, Person }
 
 // A period can also start or end in the month before the plan year, or in the one after it.
 pub type PeriodMonth = Int where 0 <= it <= 5
@@ -16,6 +16,7 @@ pub data Case {
   outside: Draw,
   is_outside_first: Bool = false,
   tenures: [Tenure; 3] = [:all_year, :all_year, :all_year],
+  credits: List<Carried> = [],
   bills: List<Bill>,
 }
 
@@ -121,13 +122,27 @@ fn Case.bill_json(self, bill: Bill) -> Text {
   object(fields)
 }
 
+fn credit_json(credit: Carried) -> Text {
+  object([
+    ("member", quoted(credit.person.name)),
+    ("network", quoted(credit.label.name)),
+    ("amount", dollars(credit.cents)),
+  ])
+}
+
 pub fn Case.household_json(self) -> Text {
   members =
     Person.all.map(person => (person.name, "[{@periods(person).map(period_json).join(", ")}]"))
-  object([
+  var fields: List<(Str, Text)> = [
     ("members", object(members)),
     ("claims", "[{@bills.map(bill => @bill_json(bill)).join(", ")}]"),
-  ])
+  ]
+
+  if not @credits.is_empty() {
+    fields.push(("credits", "[{@credits.map(credit_json).join(", ")}]"))
+  }
+
+  object(fields)
 }
 
 fn Case.covers(self, person: Person, month: Month) -> Bool {
@@ -142,9 +157,11 @@ fn Case.charge(self, history: [Charge], bill: Bill) -> Charge? {
   Charge { bill, deductible, copay, total }
 }
 
-// What the first `count` bills were charged, leaving out those that aren't covered.
+// The credits, and what the first `count` bills were charged, leaving out those that aren't
+// covered.
 fn Case.history(self, count: Int) -> List<Charge> {
   var history = List<Charge>()
+  for credit in @credits { history.push(@model(credit.label).credit(history, credit)) }
   for bill in @bills[..count] {
     if @charge(history, bill) is some(charge) { history.push(charge) }
   }
@@ -186,6 +203,14 @@ pub fn Case.status(self) -> List<Text> {
       lines.push(
         member_line(model, charges, label, person) + visits.map(left => " {left}").join("")
       )
+    }
+
+    for person in Person.all {
+      own = @credits.filter(credit => credit.person == person and credit.label == label)
+      cents = own.sum(credit => Int(credit.cents))
+      if cents > 0 {
+        lines.push("Credit for {person}: {dollars(cents)} from an earlier plan")
+      }
     }
 
     for care in Care.all {

@@ -1,8 +1,8 @@
 // Compares a Household with the model in cent_model.tests. It imports the library by name, so it
 // sees only what a caller does.
-import deductibles { Claim, Household, Limit, Membership, Money, Plan, Service, Terms }
+import deductibles { Claim, Credit, Household, Limit, Membership, Money, Plan, Service, Terms }
 import time { Date }
-import ./cent_model { Bill, Care, Charge, Draw, Model, Month, Person }
+import ./cent_model { Bill, Care, Carried, Charge, Draw, Model, Month, Person }
 
 fn limit(own: Int, family: Int) -> Limit {
   Limit { individual: Money.units(own), family: Money.units(family) }
@@ -41,18 +41,30 @@ fn is_covered(bill: Bill) -> Bool {
   }
 }
 
-fn household_with(inside: Model, outside: Model) -> Household {
+fn household_with(inside: Model, outside: Model, credits: [Carried]) -> Household {
   var members = Map<Text, List<Membership>>()
   members["ann"] = [Membership { from: first_of(1) }]
   members["bob"] = [Membership { from: first_of(1), through: first_of(2) }]
   members["cal"] = [Membership { from: first_of(2) }]
   networks =
     Map<Text, Terms>.of_pairs([("inside", terms_of(inside)), ("outside", terms_of(outside))])
-  Household.new(Plan { from: first_of(1), through: first_of(4), networks }, members)
+  plan = Plan { from: first_of(1), through: first_of(4), networks }
+  if credits.is_empty() { return Household.new(plan, members) }
+  Household.with_credits(plan, members, credits.map(credit => Credit {
+    member: credit.person.name,
+    network: credit.label.name,
+    amount: Money.units(credit.cents),
+  }))
 }
 
-test "a household agrees with the model" (inside: Draw, outside: Draw, bills: List<Bill>) {
-  var home = household_with(inside.model(), outside.model()), history = List<Charge>()
+fn check_household(inside: Draw, outside: Draw, credits: [Carried], bills: [Bill]) {
+  var home = household_with(inside.model(), outside.model(), credits), history = List<Charge>()
+  for credit in credits {
+    model = if credit.label is :inside { inside.model() } else { outside.model() }
+    history.push(model.credit(history, credit))
+  }
+
+  expect home.credits.map(entry => entry.counted.units) == history.map(charge => charge.deductible)
   listed =
     Care.all.filter(care => [inside, outside].any(draw => draw.model().offer(care) is not none))
   for bill in bills {
@@ -95,4 +107,17 @@ test "a household agrees with the model" (inside: Draw, outside: Draw, bills: Li
       }
     }
   }
+}
+
+test "a household agrees with the model" (inside: Draw, outside: Draw, bills: List<Bill>) {
+  check_household(inside, outside, [], bills)
+}
+
+test "a household with credits agrees with the model" (
+  inside: Draw,
+  outside: Draw,
+  credits: List<Carried>,
+  bills: List<Bill>,
+) {
+  check_household(inside, outside, credits, bills)
 }

@@ -1,7 +1,7 @@
 // These tests run the real main on a simulated machine.
 import server/scenarios { CommandResult, run_command, write_file }
-import ../cent_model { Bill, Care, Draw, Offer }
-import ../command_model { Case, single_spaced }
+import ../cent_model { Bill, Care, Carried, Draw, Offer }
+import ../command_model { Case, Tenure, single_spaced }
 
 const plan_json: [u8] = embed "../../example/plan.json"
 const household_json: [u8] = embed "../../example/household.json"
@@ -781,10 +781,16 @@ fn check_commands(case: Case, next: Bill) {
 }
 
 test "each command prints what the model does" (case: Case, next: Bill) with scenarios {
+  uncredited = Case { ..case, credits: [] }
   with_tool(() => {
-    check_commands(case, next)
-    check_commands(case.without_services(), next)
+    check_commands(uncredited, next)
+    check_commands(uncredited.without_services(), next)
   })
+}
+
+test "each command prints what the model does, with credits" (case: Case, next: Bill)
+    with scenarios {
+  with_tool(() => check_commands(case, next))
 }
 
 // Drawn cases can miss a threshold that's met to the cent. Here a member's deductible is 3 cents
@@ -838,6 +844,32 @@ test "each command prints what the model does, on both sides of every threshold,
           next = Bill { person: :bob, month: 4, label: :inside, cents: 10, care: Care.office }
           case = Case { inside, outside, tenures: [:all_year, :all_year, :during([])], bills }
           check_commands(case, next)
+        }
+      }
+    }
+  })
+}
+
+// The same thresholds. Cal's credit can be cut by the family's deductible, and Cal is never
+// covered.
+test "each command prints what the model does, on both sides of every threshold, with credits"
+    with scenarios {
+  inside = Draw { base: 3, family_step: 4, ceiling_steps: (2, 2), percent: 50 }
+  outside = Draw { base: 1, family_step: 0, ceiling_steps: none, percent: 30 }
+  with_tool(() => {
+    for ann in [0, 2, 3, 4, 10] {
+      for bob in [0, 2, 3, 6] {
+        for cal in [0, 1, 2] {
+          credits: List<Carried> = [
+            Carried { person: :bob, label: :inside, cents: bob },
+            Carried { person: :ann, label: :inside, cents: ann },
+            Carried { person: :cal, label: :inside, cents: cal },
+          ]
+
+          bills: List<Bill> = [Bill { person: :ann, month: 3, label: :inside, cents: 1 }]
+          next = Bill { person: :bob, month: 4, label: :inside, cents: 10 }
+          tenures: [Tenure; 3] = [:all_year, :all_year, :during([])]
+          check_commands(Case { inside, outside, tenures, credits, bills }, next)
         }
       }
     }
