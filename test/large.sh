@@ -51,3 +51,17 @@ totals=$(tr -d , < out | awk 'NR > 1 { deductible += $6; copay += $7 } END { pri
 "$PROGRAM" preview roomy.json visits.json --member m9999 --date 2027-06-01 --network in --service office \
   --amount 100 > out
 grep -qE '^Shared at 20% +100\.00 +20\.00 +80\.00$' out
+
+# Each member has many credits in one network, which come to far more than the family's deductible.
+sed 's/"claims"/"credits"/; s/"date": "2027-05-01", //' household.json > credits.json
+"$PROGRAM" status plan.json credits.json > out
+grep -qxF 'Family ceiling: 2,800.00 left (1,200.00 of 4,000.00 paid)' out
+grep -qxF 'Family ceiling: none (2,000.00 paid)' out
+totals=$(tr -d , < out | awk '$1 == "Credit" { lines++; reported += $4 } END { print lines, reported }')
+[ "$totals" = "$members $((claims * 100))" ]
+
+"$PROGRAM" claims plan.json credits.json > out
+[ "$(wc -l < out)" -eq 1 ]
+
+"$PROGRAM" preview plan.json credits.json --member m9999 --date 2027-06-01 --network out --amount 100 > out
+grep -qE '^Total +100\.00 +40\.00 +60\.00$' out
