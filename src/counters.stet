@@ -223,12 +223,31 @@ pub fn Counters.add(edit self, member: Str, amount: Money, service: Str? = none)
 internal fn Counters.credit(edit self, member: Str, amount: Money) -> Money {
   // Credits come before claims, so there's room in the totals for whatever a deductible has left.
   proved require @family.total == @family.deductible
+  proved require @paid_by(member).total == @paid_by(member).deductible
+
+  // All of it counts, unless that would overpay the member's or the family's deductible.
+  spec own = (old self).paid_by(member)
+  spec limit = (old @terms).deductible
+  spec own_room = limit.individual.units - own.deductible.units
+  spec family_room = limit.family.units - (old @family).deductible.units
+  claim result.units == min(amount.units, min(own_room, family_room))
+
+  claim @family.is_credited(old @family, result) and @paid_by(member).is_credited(own, result)
+  claim every other: Text {
+    other == member or @paid_by(other) == (old self).paid_by(other)
+  }
+
+  claim identical(self, Counters { ..old self, family: @family, by_member: @by_member })
 
   counted = min(amount, @remaining_for(member).deductible)
   paid = Split { member_pays: counted, insurer_pays: 0, deductible: counted }
   @by_member[member] = @paid_by(member).plus(paid)
   @family = @family.plus(paid)
   counted
+}
+
+pub spec fn Paid.is_credited(self, before: Paid, counted: Money) -> Bool {
+  @deductible == before.deductible + counted and @total == before.total + counted
 }
 
 pub spec fn Paid.is_after(self, before: Paid, counted: Split) -> Bool {

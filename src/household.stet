@@ -78,6 +78,13 @@ pub type Household {
   claim every entry in @entries { @from <= entry.filed.date <= @through }
   claim every entry in @entries { entry.agrees_with(@members) }
 
+  // Each credit counts in full, unless those before it left less of a deductible.
+  claim every index, credit in @credits {
+    @members.has(credit.reported.member)
+      and @networks.get(credit.reported.network) is some(network)
+      and credit.counted.units == due(credit.reported, @credits[..index], network.terms)
+  }
+
   // The family's counters hold every credit, and every covered claim that was posted, whoever has
   // left since.
   claim every label, network in @networks {
@@ -139,6 +146,13 @@ spec fn counted_for(credits: [CreditEntry], member: Str, label: Str) -> Int {
     is_own = credit.reported.member == member and credit.reported.network == label
     if is_own { credit.counted.units } else { 0 }
   })
+}
+
+// The cents that a credit counts for, after these others.
+spec fn due(credit: Credit, earlier: [CreditEntry], listed: Terms) -> Int {
+  own = listed.deductible.individual.units - counted_for(earlier, credit.member, credit.network)
+  family = listed.deductible.family.units - counted_in(earlier, credit.network)
+  min(credit.amount.units, min(own, family))
 }
 
 spec fn Household.family_deductible_in(self, label: Str) -> Int {
@@ -226,8 +240,41 @@ pub fn Household.with_credits(
   take members: Map<Text, List<Membership>>,
   credits: [Credit],
 ) -> Household fails RefusedCredit {
+  claim succeeds == every credit in credits {
+    (old members).has(credit.member) and plan.networks.has(credit.network)
+  }
+
+  // The credit that's named has the fault that's given.
+  claim if fails RefusedCredit(refused) {
+    credits.get(refused.index) is some(credit)
+      and if (old members).has(credit.member) {
+        refused.reason is :unknown_network and not plan.networks.has(credit.network)
+      } else {
+        refused.reason is :unknown_member
+      }
+  }
+
+  // It holds each credit once, and no claims.
+  claim if succeeds {
+    result.credits.map(entry => entry.reported) == credits and result.entries.is_empty()
+  }
+
+  claim if succeeds {
+    result.from == plan.from
+      and result.through == plan.through
+      and identical(result.members, old members)
+      and every label: Text {
+        result.networks.get(label)?.terms == plan.networks.get(label)
+      }
+  }
+
   var home = Household.new(plan, members)
   for index, credit in credits {
+    invariant home.credits.map(entry => entry.reported) == credits[..index]
+    invariant home.entries.is_empty() and identical(home.members, old members)
+    invariant home.from == plan.from and home.through == plan.through
+    invariant every label: Text { home.networks.get(label)?.terms == plan.networks.get(label) }
+
     home.add_credit(credit) catch reason { fail RefusedCredit { index, reason } }
   }
 
@@ -236,6 +283,22 @@ pub fn Household.with_credits(
 
 fn Household.add_credit(edit self, credit: Credit) fails Refusal {
   proved require @entries.is_empty()
+  claim if not @members.has(credit.member) {
+    fails :unknown_member
+  } else if not (old @networks).has(credit.network) {
+    fails :unknown_network
+  } else {
+    succeeds
+  }
+
+  claim if succeeds {
+    @credits.map(entry => entry.reported) == (old @credits).map(entry => entry.reported) + [credit]
+  }
+
+  claim identical(self, Household { ..old self, networks: @networks, credits: @credits })
+  claim every label: Text {
+    @networks.get(label)?.terms == (old @networks).get(label)?.terms
+  }
 
   if not @members.has(credit.member) { fail Refusal.unknown_member }
   edit network = @networks.get(credit.network) else fail Refusal.unknown_network
@@ -403,7 +466,7 @@ pub fn Household.post(edit self, next: Claim) -> Split fails Refusal {
       and @entries == old @entries + [Entry { filed: next, split: result }]
   }
 
-  // The plan and the memberships stay as they were.
+  // The plan, the memberships and the credits stay as they were.
   claim identical(self, Household { ..old self, networks: @networks, entries: @entries })
   claim every label: Text {
     @networks.get(label)?.terms == (old @networks).get(label)?.terms

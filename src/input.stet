@@ -53,15 +53,18 @@ pub fn read_household(plan: Plan, source: [u8]) -> Household {
 
   file = decode<HouseholdFile>(source)
   spec listed = file
+  spec credited = listed.credits.sum(credit => credit.amount.units)
   var home = Household.with_credits(plan, file.members, file.credits) catch refused {
     fail InvalidInput { path: "credits[{refused.index}]", reason: refused.reason.message }
   }
 
   for index, next in file.claims {
     invariant home.entries.map(entry => entry.filed) == listed.claims[..index]
+    invariant home.credits.map(entry => entry.reported) == listed.credits
     invariant identical(home.members, listed.members) and is_under(home, plan)
     invariant every _, network in home.networks {
-      network.family.total.units <= listed.claims[..index].sum(filed => filed.amount.units)
+      network.family.total.units
+        <= credited + listed.claims[..index].sum(filed => filed.amount.units)
     }
 
     // In a countable file, the family's total has room for the whole of this claim.
@@ -80,9 +83,10 @@ pub fn read_household(plan: Plan, source: [u8]) -> Household {
   home
 }
 
-// The file's members, and its claims in its order, with none added, dropped or changed.
+// The file's members, and its credits and claims in its order, with none added, dropped or changed.
 spec fn holds_exactly(home: Household, plan: Plan, file: HouseholdFile) -> Bool {
   home.entries.map(entry => entry.filed) == file.claims
+    and home.credits.map(entry => entry.reported) == file.credits
     and identical(home.members, file.members)
     and is_under(home, plan)
 }
@@ -94,9 +98,16 @@ spec fn is_under(home: Household, plan: Plan) -> Bool {
 }
 
 // Every claim is for one of the members, in a network and the year of the plan, with no service or
-// one that the plan lists, and together they aren't above the largest amount.
+// one that the plan lists. Every credit is for a member and a network too, and together the credits
+// and the claims aren't above the largest amount.
 spec fn is_countable(plan: Plan, file: HouseholdFile) -> Bool {
-  file.claims.sum(filed => filed.amount.units) <= Int.max_value() and every filed in file.claims {
+  credited = file.credits.sum(credit => credit.amount.units)
+  claimed = file.claims.sum(filed => filed.amount.units)
+  are_credits_known = every credit in file.credits {
+    file.members.has(credit.member) and plan.networks.has(credit.network)
+  }
+
+  credited + claimed <= Int.max_value() and are_credits_known and every filed in file.claims {
     file.members.has(filed.member)
       and plan.networks.has(filed.network)
       and plan.from <= filed.date <= plan.through

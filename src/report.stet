@@ -250,8 +250,21 @@ fn visits_cells(network: Counters, member: Str, limited: [Text]) -> List<Text> {
 // The cents that were reported, by member and network. No threshold limits them, so their sum may
 // not fit in a Money.
 fn credit_totals(credits: [CreditEntry]) -> Map<(Text, Text), i128> {
+  claim every member: Text {
+    every label: Text {
+      (result.get((member, label)) else 0) == reported_for(credits, member, label)
+    }
+  }
+
   var totals = Map<(Text, Text), i128>()
-  for entry in credits {
+  for index, entry in credits {
+    invariant every _, cents in totals { 0 <= cents <= index * Int.max_value() }
+    invariant every member: Text {
+      every label: Text {
+        (totals.get((member, label)) else 0) == reported_for(credits[..index], member, label)
+      }
+    }
+
     credit = entry.reported
     totals.get_or_insert((credit.member, credit.network), 0) += credit.amount.units
   }
@@ -259,7 +272,19 @@ fn credit_totals(credits: [CreditEntry]) -> Map<(Text, Text), i128> {
   totals
 }
 
+spec fn reported_for(credits: [CreditEntry], member: Str, label: Str) -> Int {
+  credits.sum(entry => {
+    is_own = entry.reported.member == member and entry.reported.network == label
+    if is_own { entry.reported.amount.units } else { 0 }
+  })
+}
+
 fn credit_line(totals: Map<(Text, Text), i128>, member: Str, label: Str) -> Text? {
+  claim (result is not none) == (totals.get((member, label)) is some(total) and total > 0)
+  claim if result is some(line) {
+    line.ends_with(": {wide_money(totals[(member, label)])} from an earlier plan\n")
+  }
+
   cents = totals.get((member, label)) else 0
   if cents <= 0 { return none }
   "Credit for {printf.replace_control_chars(member)}: {wide_money(cents)} from an earlier plan\n"
