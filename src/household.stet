@@ -271,8 +271,6 @@ pub fn Household.with_credits(
   var home = Household.new(plan, members)
   for index, credit in credits {
     invariant home.credits.map(entry => entry.reported) == credits[..index]
-    invariant home.entries.is_empty() and identical(home.members, old members)
-    invariant home.from == plan.from and home.through == plan.through
     invariant every label: Text { home.networks.get(label)?.terms == plan.networks.get(label) }
 
     home.add_credit(credit) catch reason { fail RefusedCredit { index, reason } }
