@@ -42,12 +42,11 @@
 - A ceiling is the most that members pay on covered claims, the deductible and copays included. It
   can stop a copay partway, and a copay may be above it.
 - Claims count in the order listed, and not by date. Two that are alike both count.
-- A credit counts as deductible that its member paid before the first claim, whatever their periods
-  of membership are. It isn't a claim, and uses no visit. Two that are alike both count.
+- Two credits that are alike both count.
 - In `status`, a member's credits in a network have one line if they come to more than 0.00. Their
   sum is exact, even if it's above the largest amount.
-- A credit is refused for its member first, then its network, even if it's for 0.00. A refused credit
-  is named before a refused claim.
+- A credit is refused for its member first, then its network, even if it's for 0.00. A refused
+  credit is named before a refused claim.
 - `status` shows amounts left for someone who has left.
 - A library caller who builds an invalid value panics. One who needs a failure reads it as JSON.
 - Amounts are whole cents, from 0 to 92,233,720,368,547,758.07. Coinsurance is a whole percentage,

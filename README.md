@@ -6,8 +6,9 @@ claim wherever it crosses a threshold, reports what remains, and previews the ne
 
 A covered claim has up to three parts. The member pays all of it until their own or the family's
 deductible is met. Then they pay a percentage, until their own or the family's ceiling is met. The
-insurer pays the rest. A [service](#services) can add a copay, or skip the deductible. NOTES.md lists
-the choices that were made where the spec is silent.
+insurer pays the rest. A [service](#services) can add a copay, or skip the deductible, and a
+[credit](#credits) honors deductible that was paid under an earlier plan. NOTES.md lists the choices
+that were made where the spec is silent.
 
 ## The command
 `stet build src/deductibles/main.stet` writes the program to tmp/deductibles. It only reads its two
@@ -125,6 +126,36 @@ their deductible, the family's line says:
 
     Family deductible: 1,200.00 left (0.00 of 1,200.00 paid), but no member can be charged it
 
+### Credits
+When an employer changes insurer in mid-year, a household may list the deductible that its members
+have already paid, as [example/credits_household.json](example/credits_household.json) does:
+
+    "credits": [
+      {"member": "Bob", "network": "in", "amount": 100},
+      {"member": "Ann", "network": "in", "amount": 300}
+    ]
+
+All three fields are needed. A credit counts as deductible that the member paid in that network
+before the first claim, so it counts toward their own and the family's deductible and ceiling. It has
+no date, and counts whatever their periods of membership are. It isn't a claim, and uses no visit.
+
+    $ tmp/deductibles status example/plan.json example/credits_household.json
+    ...
+    Network in, 20% coinsurance
+    Family deductible: 800.00 left (400.00 of 1,200.00 paid)
+    Family ceiling: 3,600.00 left (400.00 of 4,000.00 paid)
+    Member  Deductible paid    Left  Total paid  Left to ceiling
+    Ann              300.00  200.00      300.00         1,700.00
+    Bob              100.00  400.00      100.00         1,900.00
+    Cal                0.00  500.00        0.00         2,000.00
+    Credit for Ann: 300.00 from an earlier plan
+    Credit for Bob: 100.00 from an earlier plan
+    ...
+
+Credits count in the order listed, each up to what's left of its member's and the family's
+deductible. The rest counts toward nothing, not even a ceiling. A member's line has the sum that was
+reported, so with a credit of 700.00, Ann's line would say 700.00 and her row 500.00.
+
 ## The library
 In your own project, run `stet add DIR benefits/deductibles`, where DIR is this folder, and write
 `import benefits/deductibles`. [deductibles.stet](deductibles.stet) lists its types, and
@@ -133,6 +164,7 @@ In your own project, run `stet add DIR benefits/deductibles`, where DIR is this 
 | Call | What it does |
 |-|-|
 | `Household.new(plan, members)` | Starts a plan year with nothing paid |
+| `Household.with_credits(plan, members, credits)` | Starts one with a list of `Credit`s, or fails with a `RefusedCredit`, which has the credit's index and a `Refusal` |
 | `home.post(next)` | Splits a claim and counts it, or fails with a `Refusal` and changes nothing |
 | `home.preview(next)` | Gives the same answer, without counting the claim |
 | `home.remaining_for(member, label)` | The most that a member can still be charged on covered claims in a network |
@@ -140,12 +172,13 @@ In your own project, run `stet add DIR benefits/deductibles`, where DIR is this 
 | `home.visits_left(member, label, service)` | How many more of a member's claims get a service's terms: none if there's no limit, and 0 if only another network lists it |
 
 `Terms.services` and `Claim.service` may be left out. A `Split` has the claim's `copay`.
+`home.credits` has each credit as it was `reported`, and how much of it was `counted`.
 
 To read a `Plan` from JSON, use `json.decode_strict`. `json.decode` skips a misspelled `ceiling`,
 which leaves the network with none.
 
 ## What's proved
-**The library.** For every plan, household and sequence of claims that it's given:
+**The library.** For every plan, household, list of credits and sequence of claims that it's given:
 
 - The member's and the insurer's shares add up to each claim exactly, and neither is negative.
 - On a covered claim, the member pays what's left of the deductible unless their terms skip it, then
@@ -156,17 +189,22 @@ which leaves the network with none.
   Otherwise it gets the ordinary terms. The visits that are reported as left are exact.
 - No copay, and nothing paid on a claim that skips the deductible, counts toward a deductible.
 - Nobody pays more toward a deductible once their own or the family's is met.
-- In each network, a member's payments on covered claims never add up to more than their ceiling,
-  nor the family's to more than the family's.
-- The family's counters are the sum of every covered claim's payments, so a departing member's stay
-  in them. A member's counters are the sum of their own. A claim counts only in its own network, and
-  only if its member was covered that day.
+- In each network, a member's counted credits and payments on covered claims never add up to more than
+  their ceiling, nor the family's to more than the family's.
+- The family's counters are the sum of the counted credits and every covered claim's payments, so a
+  departing member's stay in them. A member's counters are the sum of their own. A claim counts only
+  in its own network, and only if its member was covered that day.
+- A credit counts once, and only for its own member and network. It counts in full, or else for just
+  what the credits before it left of its member's or the family's deductible. It adds no claim and
+  uses no visit.
+- Credits are refused exactly when one has an unknown member or network. The credit that's named has
+  the fault that's given.
 - No two claims that are dated twelve months or more apart count toward the same threshold, since a
   plan year always ends before its first anniversary.
 - What's reported as remaining, for a member or for the whole family, is exact to the cent. No
   covered claim is charged more than the family was told it had left, and what the family has left
   never goes up.
-- A preview gives the same shares, or the same refusal, as posting the claim would.
+- A preview gives the same shares, or the same refusal, as posting the claim would, with credits too.
 - A claim is refused exactly when its member or network is unknown, it names a service that no
   network lists, its date is outside the plan year, or what the member owes would take the family's
   total past the largest amount. The reason that's given is true of the claim.
@@ -176,10 +214,10 @@ which leaves the network with none.
 - The plan that's read is the one that the JSON means, and any JSON that means a valid plan is
   accepted.
 - The household that's read has that plan's year and terms, the file's members, and exactly the
-  file's claims, in the file's order.
-- Once its JSON has been read, a household is accepted if each claim has a known member and network,
-  a known service or none, and a date in the plan year, and the claims together aren't above the
-  largest amount.
+  file's credits and claims, in the file's order.
+- Once its JSON has been read, a household is accepted if each credit and claim has a known member
+  and network, each claim has a known service or none and a date in the plan year, and the credits and
+  claims together aren't above the largest amount.
 
 **The reports.** These stop at single lines and at the rows of each table.
 
@@ -195,6 +233,8 @@ which leaves the network with none.
   their own ceiling. Then too, the next claim in that network isn't charged any deductible.
 - Each member's row has their own amounts, and their visits left for each service that has `visits`.
   Every period of membership is listed, or else "never".
+- The credits that were reported are added up exactly for each member and network, and a sum gives a
+  line exactly when it's above 0.00.
 - `claims` has one row for each claim, in order, with that claim's shares. The rows have the service
   and the copay exactly when some network lists a service.
 - `preview` has one row for each part that isn't empty, and then the total. The percentage that it
@@ -207,9 +247,11 @@ The library, the reading of JSON and the reports never panic, short of running o
   network's first line, and that every network's section has its own lines and all the members.
 - The line for each service in `status`, that services come in the plan's order, and that each count of
   visits is under its own heading.
+- The name in a credit's line, and that each line is in its own network's section and in its place.
 - How an amount, a date or a period is written, and the words of a family line's ending.
 - The command line, opening the files, printing, exit codes and the wording of errors.
-- Which reason is given for a claim that has several faults, or when `visits_left` fails.
+- Which reason is given for a claim that has several faults, or when `visits_left` fails, and
+  that the first refused credit is the one that's named.
 - Which plans, services and memberships count as valid, such as that a ceiling may equal its deductible, and
   that a plan year may last a full twelve months.
 - What the files' fields are called, and which of them can't be left out.
@@ -217,7 +259,7 @@ The library, the reading of JSON and the reports never panic, short of running o
 
 The library is also compared with a model that charges claims a cent at a time. So is every word
 that the three commands print, on generated households of three, with two networks, up to two
-services and small amounts.
+services, credits and small amounts.
 
 ### Checked at run time
 That amounts, dates, thresholds and visits make sense, as they come in. The command refuses a file that has

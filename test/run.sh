@@ -9,6 +9,9 @@ cd "$scratch"
 "$PROGRAM" status plan.json household.json > out
 grep -qxF 'Family deductible: 150.00 left (1,050.00 of 1,200.00 paid)' out
 
+"$PROGRAM" status plan.json credits_household.json > out
+grep -qxF 'Credit for Ann: 300.00 from an earlier plan' out
+
 code=0
 "$PROGRAM" status plan.json missing.json 2> err || code=$?
 [ "$code" = 2 ]
