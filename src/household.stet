@@ -164,11 +164,9 @@ spec fn Household.family_spending_in(self, label: Str) -> Int {
 }
 
 spec fn Household.deductible_by(self, member: Str, label: Str) -> Int {
-  counted_for(@credits, member, label) + @entries.sum(entry => if entry.filed.member == member {
-    entry.deductible_in(label)
-  } else {
-    0
-  })
+  claimed =
+    @entries.sum(entry => if entry.filed.member == member { entry.deductible_in(label) } else { 0 })
+  counted_for(@credits, member, label) + claimed
 }
 
 spec fn Household.spending_by(self, member: Str, label: Str) -> Int {
