@@ -185,25 +185,26 @@ which leaves the network with none.
   any copay, and then their terms' percentage of the rest, up to what's left of the ceiling. A claim
   that crosses it is cut at the nearest cent.
 - A covered claim gets a service's terms exactly when it names one that its network lists, and its
-  member has made fewer covered claims above 0.00 for it there than any `visits` that it has.
-  Otherwise it gets the ordinary terms. The visits that are reported as left are exact.
+  member hasn't run out of visits for it there. Otherwise it gets the ordinary terms. Each covered
+  claim above 0.00 for the service uses a visit, and the visits that are reported as left are exact.
 - No copay, and nothing paid on a claim that skips the deductible, counts toward a deductible.
 - Nobody pays more toward a deductible once their own or the family's is met.
-- In each network, a member's counted credits and payments on covered claims never add up to more than
-  their ceiling, nor the family's to more than the family's.
-- The family's counters are the sum of the counted credits and every covered claim's payments, so a
-  departing member's stay in them. A member's counters are the sum of their own. A claim counts only
-  in its own network, and only if its member was covered that day.
-- A credit counts once, and only for its own member and network. It counts in full, or else for just
-  what the credits before it left of its member's or the family's deductible. It adds no claim and
-  uses no visit.
-- Credits are refused exactly when one has an unknown member or network. The credit that's named has
-  the fault that's given.
+- Each credit in the list counts once, and only for its own member and network. It counts up to what's
+  left of its member's and the family's deductible. It adds no claim and uses no visit.
+- A member's total is what they've paid on covered claims, plus the part of their credits that counted.
+  The family's is the sum of every member's, including those who have left. The deductible paid is
+  added up in the same way. A claim counts only in its own network, and only if its member was covered
+  that day.
+- In each network, neither a member's total nor the family's ever passes its ceiling. Someone whose
+  credit didn't count in full can still pay more than the ceiling under the two plans together.
+- Credits are refused exactly when one has an unknown member or network. The refusal names such a
+  credit, and its reason is true.
 - No two claims that are dated twelve months or more apart count toward the same threshold, since a
-  plan year always ends before its first anniversary.
-- What's reported as remaining, for a member or for the whole family, is exact to the cent. No
-  covered claim is charged more than the family was told it had left, and what the family has left
-  never goes up.
+  plan year always ends before its first anniversary. This doesn't cover credits, which have no date.
+  Remove them when you renew a plan, or they'll count again.
+- What's reported as remaining is exact to the cent. The family's amount goes by the family's
+  thresholds alone, so it can be more than its members can be charged. It never goes up, and no covered
+  claim is charged more toward a threshold than the family had left of it.
 - A preview gives the same shares, or the same refusal, as posting the claim would, with credits too.
 - A claim is refused exactly when its member or network is unknown, it names a service that no
   network lists, its date is outside the plan year, or what the member owes would take the family's
@@ -233,21 +234,24 @@ which leaves the network with none.
   their own ceiling. Then too, the next claim in that network isn't charged any deductible.
 - Each member's row has their own amounts, and their visits left for each service that has `visits`.
   Every period of membership is listed, or else "never".
-- The credits that were reported are added up exactly for each member and network, and a sum gives a
-  line exactly when it's above 0.00.
+- The sum in a credit line is exact. It adds up one member's credits in one network as they were
+  reported, even if less was counted. There's no line for a sum of 0.00. That `status` hands every
+  credit to this sum is only tested.
 - `claims` has one row for each claim, in order, with that claim's shares. The rows have the service
   and the copay exactly when some network lists a service.
 - `preview` has one row for each part that isn't empty, and then the total. The percentage that it
   names is that of the claim's terms, and is the one that's charged.
 
-The library, the reading of JSON and the reports never panic, short of running out of memory.
+The library, the reading of JSON and the reports never panic, short of running out of memory. A caller
+who builds an invalid value [does panic](#checked-at-run-time).
 
 ### Only tested
 - Putting the lines and rows together: the headings, the columns, the top line of `status` and each
   network's first line, and that every network's section has its own lines and all the members.
 - The line for each service in `status`, that services come in the plan's order, and that each count of
   visits is under its own heading.
-- The name in a credit's line, and that each line is in its own network's section and in its place.
+- That each credit line is printed once, with the right name, in its place in its network's section.
+- That a household file isn't refused for its JSON when that's correctly written.
 - How an amount, a date or a period is written, and the words of a family line's ending.
 - The command line, opening the files, printing, exit codes and the wording of errors.
 - Which reason is given for a claim that has several faults, or when `visits_left` fails, and
