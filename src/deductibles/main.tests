@@ -5,6 +5,7 @@ import ../command_model { Case, Tenure, single_spaced }
 
 const plan_json: [u8] = embed "../../example/plan.json"
 const household_json: [u8] = embed "../../example/household.json"
+const credits_household_json: [u8] = embed "../../example/credits_household.json"
 const services_plan_json: [u8] = embed "../../example/services_plan.json"
 const services_household_json: [u8] = embed "../../example/services_household.json"
 
@@ -763,6 +764,21 @@ test "an empty list of credits changes no report" with scenarios {
     without = run_command(command)
     write_file("home", household_json.replace(`"claims"`, `"credits": [], "claims"`))
     expect without.exit_code == 0 and run_command(command) == without
+  })
+}
+
+fn expect_refused(problem: Str) {
+  for command in ["status plan home", "claims plan home", preview] {
+    expect run_command(command)
+      == CommandResult { exit_code: 1, stderr: "deductibles: {problem}\n" }
+  }
+}
+
+test "last year's credits are refused once the plan is renewed" with scenarios {
+  with_tool(() => {
+    write_file("plan", plan_json.replace("2027", "2028"))
+    write_file("home", credits_household_json)
+    expect_refused("home: credits_for: the credits are for another plan year")
   })
 }
 
