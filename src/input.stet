@@ -4,10 +4,12 @@
 must not panic
 
 import json { Json }
+import time { Date }
 import ./household { Claim, Credit, Household, Membership, Plan }
 
 data HouseholdFile {
   members: Map<Text, List<Membership>>,
+  credits_for: Date? = none,  // the first day of the plan year that the credits are for
   credits: List<Credit> = [],
   claims: List<Claim> = [],
 }
@@ -43,7 +45,9 @@ pub fn read_plan(source: [u8]) -> Plan {
 pub fn read_household(plan: Plan, source: [u8]) -> Household {
   claim if succeeds {
     any file: HouseholdFile {
-      json.means_strictly(json.unmarked(source), file) and holds_exactly(result, plan, file)
+      json.means_strictly(json.unmarked(source), file)
+        and holds_exactly(result, plan, file)
+        and has_no_stale_credit(result, file)
     }
   }
 
@@ -89,6 +93,11 @@ spec fn holds_exactly(home: Household, plan: Plan, file: HouseholdFile) -> Bool 
     and home.credits.map(entry => entry.reported) == file.credits
     and identical(home.members, file.members)
     and is_under(home, plan)
+}
+
+// A file's credits count only in the plan year that it names.
+spec fn has_no_stale_credit(home: Household, file: HouseholdFile) -> Bool {
+  home.credits.is_empty() or file.credits_for == home.from
 }
 
 spec fn is_under(home: Household, plan: Plan) -> Bool {
