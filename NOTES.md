@@ -25,6 +25,7 @@
 12. No member gets a service's terms on more claims above 0.00 than its `visits`, and the visits
     shown as left are exact.
 13. A credit counts once, and only for its own member and network.
+14. A file's credits count only in the plan year that it names.
 
 ## Other rules
 - A plan year lasts from one day to twelve months, even a first one. `through` has to come before
@@ -45,8 +46,10 @@
 - Two credits that are alike both count.
 - In `status`, a member's credits in a network have one line if they come to more than 0.00. Their
   sum is exact, even if it's above the largest amount.
-- A credit is refused for its member first, then its network, even if it's for 0.00. A refused
-  credit is named before a refused claim.
+- A credit is refused for its member first, then its network, even if it's for 0.00. One for 0.00
+  needs `credits_for` too.
+- A household file is refused for its JSON first, which includes a missing field or a bad amount or
+  date in a credit or a claim. Then it's refused for `credits_for`, then a credit, then a claim.
 - `status` shows amounts left for someone who has left.
 - A library caller who builds an invalid value panics. One who needs a failure reads it as JSON.
 - Amounts are whole cents, from 0 to 92,233,720,368,547,758.07. Coinsurance is a whole percentage,

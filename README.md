@@ -72,7 +72,7 @@ Both are JSON. Start from [example/plan.json](example/plan.json) and
   give `individual` the same amount.
 - **A plan year** lasts from one day to twelve months, even a first one. `through` has to come before
   the first anniversary of `from`, and the anniversary of 29 February is 1 March. So to renew a plan,
-  change both dates.
+  change both dates, and drop the household's claims and [credits](#credits).
 - **A household** has each member's periods of membership, and the claims in the order that they
   count. `from` and `through` are both covered days, and a current member has no `through`. A claim
   on any other day is uncovered: the member pays it all, and it counts toward nothing.
@@ -130,12 +130,17 @@ their deductible, the family's line says:
 When an employer changes insurer in mid-year, a household may list the deductible that its members
 have already paid, as [example/credits_household.json](example/credits_household.json) does:
 
+    "credits_for": "2027-01-01",
     "credits": [
       {"member": "Bob", "network": "in", "amount": 100},
       {"member": "Ann", "network": "in", "amount": 300}
     ]
 
-All three fields are needed. A credit counts as deductible that the member paid in that network
+`credits_for` is the first day of the plan year that the credits are for. A file that lists any credit
+is refused unless that's the plan's `from`, so last year's can't count again. With no credits it may be
+left out, and any date there has no effect.
+
+A credit needs all three fields. It counts as deductible that the member paid in that network
 before the first claim, so it counts toward their own and the family's deductible and ceiling. It has
 no date, and counts whatever their periods of membership are. It isn't a claim, and uses no visit.
 
@@ -174,6 +179,9 @@ In your own project, run `stet add DIR benefits/deductibles`, where DIR is this 
 `Terms.services` and `Claim.service` may be left out. A `Split` has the claim's `copay`.
 `home.credits` has each credit as it was `reported`, and how much of it was `counted`.
 
+**Drop your credits when you renew a plan.** `with_credits` can't tell which plan year they're for, so
+it would count last year's again.
+
 To read a `Plan` from JSON, use `json.decode_strict`. `json.decode` skips a misspelled `ceiling`,
 which leaves the network with none.
 
@@ -200,8 +208,8 @@ which leaves the network with none.
 - Credits are refused exactly when one has an unknown member or network. The refusal names such a
   credit, and its reason is true.
 - No two claims that are dated twelve months or more apart count toward the same threshold, since a
-  plan year always ends before its first anniversary. This doesn't cover credits, which have no date.
-  Remove them when you renew a plan, or they'll count again.
+  plan year always ends before its first anniversary. This doesn't cover a caller's credits, which
+  have no date.
 - What's reported as remaining is exact to the cent. The family's amount goes by the family's
   thresholds alone, so it can be more than its members can be charged. It never goes up, and no covered
   claim is charged more toward a threshold than the family had left of it.
@@ -216,9 +224,10 @@ which leaves the network with none.
   accepted.
 - The household that's read has that plan's year and terms, the file's members, and exactly the
   file's credits and claims, in the file's order.
-- Once its JSON has been read, a household is accepted if each credit and claim has a known member
-  and network, each claim has a known service or none and a date in the plan year, and the credits and
-  claims together aren't above the largest amount.
+- A file's credits count only in the plan year that it names.
+- Once its JSON has been read, a household is accepted if any credits are for the plan year, each credit
+  and claim has a known member and network, each claim has a known service or none and a date in the
+  plan year, and the credits and claims together aren't above the largest amount.
 
 **The reports.** These stop at single lines and at the rows of each table.
 

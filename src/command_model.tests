@@ -139,6 +139,7 @@ pub fn Case.household_json(self) -> Text {
   ]
 
   if not @credits.is_empty() {
+    fields.push(("credits_for", quoted(date(1))))
     fields.push(("credits", "[{@credits.map(credit_json).join(", ")}]"))
   }
 

@@ -56,6 +56,8 @@ pub fn read_household(plan: Plan, source: [u8]) -> Household {
   }
 
   file = decode<HouseholdFile>(source)
+  check_credits_for(plan, file)
+
   spec listed = file
   spec credited = listed.credits.sum(credit => credit.amount.units)
   var home = Household.with_credits(plan, file.members, file.credits) catch refused {
@@ -87,6 +89,17 @@ pub fn read_household(plan: Plan, source: [u8]) -> Household {
   home
 }
 
+// A credit has no date, so last year's would otherwise count again once the plan is renewed.
+fn check_credits_for(plan: Plan, file: HouseholdFile) {
+  if file.credits.is_empty() { return }
+  first_day = file.credits_for
+    else fail InvalidInput { path: "credits_for", reason: "is needed when credits are listed" }
+
+  if first_day != plan.from {
+    fail InvalidInput { path: "credits_for", reason: "the credits are for another plan year" }
+  }
+}
+
 // The file's members, and its credits and claims in its order, with none added, dropped or changed.
 spec fn holds_exactly(home: Household, plan: Plan, file: HouseholdFile) -> Bool {
   home.entries.map(entry => entry.filed) == file.claims
@@ -107,13 +120,15 @@ spec fn is_under(home: Household, plan: Plan) -> Bool {
 }
 
 // Every claim is for one of the members, in a network and the year of the plan, with no service or
-// one that the plan lists. Every credit is for a member and a network too, and together the credits
-// and the claims aren't above the largest amount.
+// one that the plan lists. Every credit is for a member, a network and that year too, and together
+// the credits and the claims aren't above the largest amount.
 spec fn is_countable(plan: Plan, file: HouseholdFile) -> Bool {
   credited = file.credits.sum(credit => credit.amount.units)
   claimed = file.claims.sum(filed => filed.amount.units)
   are_credits_known = every credit in file.credits {
-    file.members.has(credit.member) and plan.networks.has(credit.network)
+    file.members.has(credit.member)
+      and plan.networks.has(credit.network)
+      and file.credits_for == plan.from
   }
 
   credited + claimed <= Int.max_value() and are_credits_known and every filed in file.claims {

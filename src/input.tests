@@ -196,7 +196,8 @@ test "a damaged household is read or refused, and never panics" (position: u16, 
 // Says why the example is refused once it has a second credit with these fields.
 fn problem_with_credit(fields: Str) -> Text {
   credits = `"credits": [{"member": "Bob", "network": "in", "amount": 100}, {` + fields + "}], "
-  problem_after(`"claims"`, credits + `"claims"`).trim_prefix("credits[1]")
+  problem_after(`"claims"`, credits + `"credits_for": "2027-01-01", "claims"`)
+    .trim_prefix("credits[1]")
 }
 
 test problem_with_credit {
@@ -216,7 +217,8 @@ test "credits count before the claims and are refused before them, wherever they
     \{
       "members": \{"Ann": [\{"from": "2027-01-01"}]},
       "claims": [\{"member": "Ann", "date": "2027-01-01", "network": "in", "amount": 1000}],
-      "credits": [\{"member": "Ann", "network": "in", "amount": 300}]
+      "credits": [\{"member": "Ann", "network": "in", "amount": 300}],
+      "credits_for": "2027-01-01"
     }
     """
 
@@ -225,4 +227,29 @@ test "credits count before the claims and are refused before them, wherever they
     path: "credits[0]",
     reason: "the plan has no such network",
   }
+}
+
+// Says why the example is refused once it has these fields too.
+fn problem_with_fields(fields: Str) -> Text { problem_after(`"claims"`, fields + `, "claims"`) }
+
+test "any credit needs the first day of its plan year, which is checked before the credit" {
+  credits = each(
+    `"credits": [{"member": "Ann", "network": "in", "amount": 300}]`,
+    `"credits": [{"member": "Ann", "network": "in", "amount": 0}]`,
+    `"credits": [{"member": "Anne", "network": "in", "amount": 300}]`,
+  )
+
+  expect problem_with_fields(credits + each("", `, "credits_for": null`))
+    == "credits_for: is needed when credits are listed"
+
+  other_day = each("2026-01-01", "2026-12-31", "2027-01-02", "2027-12-31", "2028-01-01")
+  expect problem_with_fields("{credits}, \"credits_for\": \"{other_day}\"")
+    == "credits_for: the credits are for another plan year"
+}
+
+test "with no credits, credits_for may be any date" {
+  credits = each("", `"credits": [], `)
+  expect problem_with_fields(credits + `"credits_for": "1999-05-05"`) == "accepted"
+  expect problem_with_fields(credits + `"credits_for": "2027"`)
+    .starts_with("credits_for: must be a date")
 }

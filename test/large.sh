@@ -53,7 +53,7 @@ totals=$(tr -d , < out | awk 'NR > 1 { deductible += $6; copay += $7 } END { pri
 grep -qE '^Shared at 20% +100\.00 +20\.00 +80\.00$' out
 
 # Each member has many credits in one network, which come to far more than the family's deductible.
-sed 's/"claims"/"credits"/; s/"date": "2027-05-01", //' household.json > credits.json
+sed 's/"claims"/"credits_for": "2027-01-01", "credits"/; s/"date": "2027-05-01", //' household.json > credits.json
 "$PROGRAM" status plan.json credits.json > out
 grep -qxF 'Family ceiling: 2,800.00 left (1,200.00 of 4,000.00 paid)' out
 grep -qxF 'Family ceiling: none (2,000.00 paid)' out

@@ -601,7 +601,8 @@ fn write_credits(credits: [Text], claims: [(Str, Int)] = [], members: Str = exam
 
   write_file(
     "home",
-    "\{\"members\": \{{members}}, \"credits\": [{credits.join(",")}], \"claims\": [{listed.join(",")}]}",
+    "\{\"members\": \{{members}}, \"credits_for\": \"2027-01-01\", "
+      + "\"credits\": [{credits.join(",")}], \"claims\": [{listed.join(",")}]}",
   )
 }
 
@@ -778,6 +779,27 @@ test "last year's credits are refused once the plan is renewed" with scenarios {
   with_tool(() => {
     write_file("plan", plan_json.replace("2027", "2028"))
     write_file("home", credits_household_json)
+    expect_refused("home: credits_for: the credits are for another plan year")
+
+    // That comes before last year's claims, and before a credit's own fault.
+    write_credits([credit("Anne", "300")], [("Ann", 100)])
+    expect_refused("home: credits_for: the credits are for another plan year")
+
+    write_credits([])
+    expect printed_by("{ann_previews.replace("2027", "2028")} --amount 1000").last()
+      == "Total 1,000.00 600.00 400.00"
+  })
+}
+
+test "credits count only if the file names the plan year's first day" with scenarios {
+  with_tool(() => {
+    write_file("home", credits_household_json)
+    expect printed_by("{ann_previews} --amount 1000").last() == "Total 1,000.00 360.00 640.00"
+
+    write_file("home", credits_household_json.replace(`"credits_for": "2027-01-01",`, ""))
+    expect_refused("home: credits_for: is needed when credits are listed")
+
+    write_file("home", credits_household_json.replace("2027-01-01", "2027-01-02"))
     expect_refused("home: credits_for: the credits are for another plan year")
   })
 }
