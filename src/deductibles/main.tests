@@ -663,6 +663,42 @@ test "a credit's line has what was reported, and its row what was counted" with 
   })
 }
 
+test "a credit's line says when the family's deductible has cut it" with scenarios {
+  with_tool(() => {
+    expect rows_after([credit("Ann", "500"), credit("Bob", "500"), credit("Cal", "500")])[2..] == [
+      "Cal 200.00 family met 200.00 1,800.00",
+      "Credit for Ann: 500.00 from an earlier plan",
+      "Credit for Bob: 500.00 from an earlier plan",
+      "Credit for Cal: 500.00 from an earlier plan, of which 200.00 counts",
+    ]
+
+    expect printed_by("{ann_previews.replace("Ann", "Cal")} --amount 10000").last()
+      == "Total 10,000.00 1,800.00 8,200.00"
+  })
+}
+
+test "a credit's line says how much of a member's credits in its network counted" with scenarios {
+  credits: List<Text> = [
+    credit("Ann", "300"),
+    credit("Ann", "400"),
+    credit("Bob", "500"),
+    credit("Cal", "200"),
+    credit("Dee", "50"),
+    `{"member": "Ann", "network": "out", "amount": 700}`,
+  ]
+
+  with_tool(() => {
+    write_credits(credits, members: example_members + `, "Dee": [{"from": "2027-01-01"}]`)
+    expect printed_by("status plan home").filter(line => line.starts_with("Credit ")) == [
+      "Credit for Ann: 700.00 from an earlier plan, of which 500.00 counts",
+      "Credit for Bob: 500.00 from an earlier plan",
+      "Credit for Cal: 200.00 from an earlier plan",
+      "Credit for Dee: 50.00 from an earlier plan, of which 0.00 counts",
+      "Credit for Ann: 700.00 from an earlier plan",
+    ]
+  })
+}
+
 test "a credit uses no visit, and its line comes before the services" with scenarios {
   with_services(() => {
     expect rows_after([credit("Ann", "300")])[..5] == [
