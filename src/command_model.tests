@@ -209,8 +209,12 @@ pub fn Case.status(self) -> List<Text> {
     for person in Person.all {
       own = @credits.filter(credit => credit.person == person and credit.label == label)
       cents = own.sum(credit => Int(credit.cents))
+      paid =
+        @history(0).filter(charge => charge.bill.person == person and charge.bill.label == label)
+      counts = paid.sum(charge => charge.deductible)
+      cut: Text = if counts < cents { ", of which {dollars(counts)} counts" } else { "" }
       if cents > 0 {
-        lines.push("Credit for {person}: {dollars(cents)} from an earlier plan")
+        lines.push("Credit for {person}: {dollars(cents)} from an earlier plan{cut}")
       }
     }
 

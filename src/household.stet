@@ -141,7 +141,7 @@ spec fn counted_in(credits: [CreditEntry], label: Str) -> Int {
   credits.sum(credit => if credit.reported.network == label { credit.counted.units } else { 0 })
 }
 
-spec fn counted_for(credits: [CreditEntry], member: Str, label: Str) -> Int {
+pub spec fn counted_for(credits: [CreditEntry], member: Str, label: Str) -> Int {
   credits.sum(credit => {
     is_own = credit.reported.member == member and credit.reported.network == label
     if is_own { credit.counted.units } else { 0 }

@@ -290,6 +290,27 @@ fn credit_line(totals: Map<(Text, Text), i128>, member: Str, label: Str) -> Text
   "Credit for {printf.replace_control_chars(member)}: {wide_money(cents)} from an earlier plan\n"
 }
 
+// A credit's line says how much counted exactly when that's less than was reported. `counted_for`
+// is what the household's claims say that a member's counters hold from credits.
+pub proof fn credit_line_is_true(home: Household, member: Text, label: Text) {
+  spec reported = reported_for(home.credits, member, label)
+  spec counted = household.counted_for(home.credits, member, label)
+  claim match credit_line(credit_totals(home.credits), member, label) {
+    none => reported == 0 and counted == 0
+    some(line) => {
+      start = "Credit for {printf.replace_control_chars(member)}: {wide_money(i128(reported))}"
+      reported > 0
+        and if counted == reported {
+          line == "{start} from an earlier plan\n"
+        } else {
+          counted < reported
+            and line
+              == "{start} from an earlier plan, of which {wide_money(i128(counted))} counts\n"
+        }
+    }
+  }
+}
+
 fn describe_service(service: Service) -> Text {
   start = if service.skips_deductible { "skips the deductible" } else { "after the deductible" }
   costs = "{start}, {money(service.copay)} copay, {service.coinsurance_percent}% coinsurance"
