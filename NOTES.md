@@ -1,11 +1,7 @@
 # Notes
 
 ## Open questions about the spec
-- What should a credit do if it's more than is left of its member's or the family's deductible? The
-  earlier plan's may have been higher. Counting it all would break rule 2, and could break rule 3.
-  So it counts only up to what's left, and the rest counts toward nothing, not even a ceiling. Its
-  line in `status` still has the amount that was reported, which is then more than the row gained.
-  Should the rest count toward the ceilings, and should the line say how much was counted?
+None.
 
 ## Rules that must always hold
 1. The member's and the insurer's shares add up to each claim exactly, and neither is negative.
@@ -26,6 +22,7 @@
     shown as left are exact.
 13. A credit counts once, and only for its own member and network.
 14. A file's credits count only in the plan year that it names.
+15. A credit's line agrees with what was really counted.
 
 ## Other rules
 - A plan year lasts from one day to twelve months, even a first one. `through` has to come before

@@ -159,7 +159,9 @@ no date, and counts whatever their periods of membership are. It isn't a claim, 
 
 Credits count in the order listed, each up to what's left of its member's and the family's
 deductible. The rest counts toward nothing, not even a ceiling. A member's line has the sum that was
-reported, so with a credit of 700.00, Ann's line would say 700.00 and her row 500.00.
+reported, and says so if less was counted:
+
+    Credit for Ann: 700.00 from an earlier plan, of which 500.00 counts
 
 ## The library
 In your own project, run `stet add DIR benefits/deductibles`, where DIR is this folder, and write
@@ -243,9 +245,9 @@ which leaves the network with none.
   their own ceiling. Then too, the next claim in that network isn't charged any deductible.
 - Each member's row has their own amounts, and their visits left for each service that has `visits`.
   Every period of membership is listed, or else "never".
-- The sum in a credit line is exact. It adds up one member's credits in one network as they were
-  reported, even if less was counted. There's no line for a sum of 0.00. That `status` hands every
-  credit to this sum is only tested.
+- A credit line has the exact sum of one member's credits in one network, as they were reported. Exactly
+  when less was counted, it also says how much was. There's no line for a sum of 0.00. That `status`
+  hands every credit to these sums is only tested.
 - `claims` has one row for each claim, in order, with that claim's shares. The rows have the service
   and the copay exactly when some network lists a service.
 - `preview` has one row for each part that isn't empty, and then the total. The percentage that it

@@ -247,29 +247,40 @@ fn visits_cells(network: Counters, member: Str, limited: [Text]) -> List<Text> {
   limited.map(name => (network.visits_left(member, name) else never).with_commas())
 }
 
-// The cents that were reported, by member and network. No threshold limits them, so their sum may
-// not fit in a Money.
-fn credit_totals(credits: [CreditEntry]) -> Map<(Text, Text), i128> {
-  claim every member: Text {
-    every label: Text {
-      (result.get((member, label)) else 0) == reported_for(credits, member, label)
-    }
-  }
+// The cents of one member's credits in one network. No threshold limits what's reported, so the sum
+// may not fit in a Money.
+data CreditTotal { reported: i128 = 0, counted: i128 = 0 }
 
-  var totals = Map<(Text, Text), i128>()
+// The keys are a member and a network.
+fn credit_totals(credits: [CreditEntry]) -> Map<(Text, Text), CreditTotal> {
+  claim are_totals_of(result, credits)
+
+  var totals = Map<(Text, Text), CreditTotal>()
   for index, entry in credits {
-    invariant every _, cents in totals { 0 <= cents <= index * Int.max_value() }
-    invariant every member: Text {
-      every label: Text {
-        (totals.get((member, label)) else 0) == reported_for(credits[..index], member, label)
-      }
+    invariant every _, total in totals {
+      0 <= total.reported <= index * Int.max_value()
+        and 0 <= total.counted <= index * Int.max_value()
     }
+
+    invariant are_totals_of(totals, credits[..index])
 
     credit = entry.reported
-    totals.get_or_insert((credit.member, credit.network), 0) += credit.amount.units
+    edit total = totals.get_or_insert((credit.member, credit.network), CreditTotal {})
+    total.reported += credit.amount.units
+    total.counted += entry.counted.units
   }
 
   totals
+}
+
+spec fn are_totals_of(totals: Map<(Text, Text), CreditTotal>, credits: [CreditEntry]) -> Bool {
+  every member: Text {
+    every label: Text {
+      total = totals.get((member, label)) else CreditTotal {}
+      total.reported == reported_for(credits, member, label)
+        and total.counted == household.counted_for(credits, member, label)
+    }
+  }
 }
 
 spec fn reported_for(credits: [CreditEntry], member: Str, label: Str) -> Int {
@@ -279,15 +290,12 @@ spec fn reported_for(credits: [CreditEntry], member: Str, label: Str) -> Int {
   })
 }
 
-fn credit_line(totals: Map<(Text, Text), i128>, member: Str, label: Str) -> Text? {
-  claim (result is not none) == (totals.get((member, label)) is some(total) and total > 0)
-  claim if result is some(line) {
-    line.ends_with(": {wide_money(totals[(member, label)])} from an earlier plan\n")
-  }
-
-  cents = totals.get((member, label)) else 0
-  if cents <= 0 { return none }
-  "Credit for {printf.replace_control_chars(member)}: {wide_money(cents)} from an earlier plan\n"
+fn credit_line(totals: Map<(Text, Text), CreditTotal>, member: Str, label: Str) -> Text? {
+  total = totals.get((member, label)) else CreditTotal {}
+  if total.reported == 0 { return none }
+  start = "Credit for {printf.replace_control_chars(member)}: {wide_money(total.reported)}"
+  if total.counted == total.reported { return "{start} from an earlier plan\n" }
+  "{start} from an earlier plan, of which {wide_money(total.counted)} counts\n"
 }
 
 // A credit's line says how much counted exactly when that's less than was reported. `counted_for`

@@ -59,6 +59,8 @@ grep -qxF 'Family ceiling: 2,800.00 left (1,200.00 of 4,000.00 paid)' out
 grep -qxF 'Family ceiling: none (2,000.00 paid)' out
 totals=$(tr -d , < out | awk '$1 == "Credit" { lines++; reported += $4 } END { print lines, reported }')
 [ "$totals" = "$members $((claims * 100))" ]
+counted=$(tr -d , < out | awk '$1 == "Credit" { sum += $NF == "counts" ? $(NF - 1) : $4 } END { print sum }')
+[ "$counted" = $((1200 + 2000)) ]
 
 "$PROGRAM" claims plan.json credits.json > out
 [ "$(wc -l < out)" -eq 1 ]

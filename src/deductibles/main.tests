@@ -656,9 +656,9 @@ test "a credit's line has what was reported, and its row what was counted" with 
       "Ann 200.00 family met 200.00 1,800.00",
       "Bob 500.00 met 500.00 1,500.00",
       "Cal 500.00 met 500.00 1,500.00",
-      "Credit for Ann: 450.00 from an earlier plan",
-      "Credit for Bob: 184,467,440,737,095,516.14 from an earlier plan",
-      "Credit for Cal: 2,500.00 from an earlier plan",
+      "Credit for Ann: 450.00 from an earlier plan, of which 200.00 counts",
+      "Credit for Bob: 184,467,440,737,095,516.14 from an earlier plan, of which 500.00 counts",
+      "Credit for Cal: 2,500.00 from an earlier plan, of which 500.00 counts",
     ]
   })
 }
