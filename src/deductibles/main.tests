@@ -397,10 +397,42 @@ test "a preview of a service that skips the deductible names its percentage" wit
   })
 }
 
-test "a preview names the ordinary percentage once the visits are used up" with scenarios {
+test "a preview names the ordinary percentage once the visits are used up, and says why"
+    with scenarios {
+  note = "Ordinary terms: Ann has no office visits left"
   with_services(() => {
     expect parts_of("office", "150")
-      == ["Shared at 20% 150.00 30.00 120.00", "Total 150.00 30.00 120.00"]
+      == ["Shared at 20% 150.00 30.00 120.00", "Total 150.00 30.00 120.00", note]
+    expect parts_of("office", "0") == ["Total 0.00 0.00 0.00", note]
+    expect parts_of("office", "150", "Cal")
+      == ["Copay 30.00 30.00 0.00", "Shared at 0% 120.00 0.00 120.00", "Total 150.00 30.00 120.00"]
+  })
+}
+
+test "a preview says when its network doesn't list the service" with scenarios {
+  parts = """
+    Part              Amount  Member pays  Insurer pays
+    Deductible      1,000.00     1,000.00          0.00
+    Shared at 40%   9,000.00     3,600.00      5,400.00
+    Total          10,000.00     4,600.00      5,400.00
+
+    """
+
+  out = "preview plan home --member Ann --date 2027-03-02 --network out --amount 10000"
+  with_services(() => {
+    write_visits(["Ann"], [])
+    expect run_command("{out} --service emergency")
+      == CommandResult { stdout: "{parts}Ordinary terms: network out doesn't list emergency\n" }
+    expect run_command(out) == CommandResult { stdout: parts }
+  })
+}
+
+test "a preview that isn't covered says nothing of its service's terms" with scenarios {
+  options = "--member Bob --date 2027-07-08 --network out --service emergency"
+  with_services(() => {
+    expect printed_by("preview plan home {options} --amount 10000").last()
+      == "Total 10,000.00 10,000.00 0.00"
+    expect printed_by("preview plan home {options} --amount 0").last() == "Total 0.00 0.00 0.00"
   })
 }
 
