@@ -367,7 +367,17 @@ pub fn Case.preview(self, next: Bill) -> List<Text> {
     if cents > 0 { lines.push(part_line(name, cents, member_pays)) }
   }
 
-  lines + [part_line("Total", next.cents, parts.sum(part => part.2))]
+  lines.push(part_line("Total", next.cents, parts.sum(part => part.2)))
+  if @covers(next.person, next.month) and @service(next) is some(care) {
+    model = @model(next.label)
+    if model.offer(care) is none {
+      lines.push("Ordinary terms: network {next.label} doesn't list {care}")
+    } else if model.visits_left(history, next.label, next.person, care) == 0 {
+      lines.push("Ordinary terms: {next.person} has no {care} visits left")
+    }
+  }
+
+  lines
 }
 
 // If the ceiling cuts the coinsurance short, this searches for the amount whose exact percentage

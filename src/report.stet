@@ -451,6 +451,42 @@ fn add_service_cells(edit row: List<Text>, take service: Text, take copay: Text)
 
 // Shows each part that a claim would be split into, and who would pay it.
 pub fn preview(home: Household, next: Claim) -> Text {
+  // A note follows the table exactly when a covered claim names a service and doesn't get its
+  // terms, and the reason that it gives is true.
+  claim if succeeds {
+    parts = preview_table(home, next)
+    if home.covers(next.member, next.date) and next.service is some(name) {
+      member = printf.replace_control_chars(next.member)
+      label = printf.replace_control_chars(next.network)
+      shown = printf.replace_control_chars(name)
+      made = home.visits_by(next.member, next.network, name)
+      match home.networks[next.network].terms.services.get(name) {
+        none => result == parts + "Ordinary terms: network {label} doesn't list {shown}\n"
+        some(service) if service.visits is some(most) and made >= most =>
+          result == parts + "Ordinary terms: {member} has no {shown} visits left\n"
+        some(_) => result == parts
+      }
+    } else {
+      result == parts
+    }
+  }
+
+  // With no note, it's charged on the terms that it names, and with one, as if it named none.
+  claim if succeeds and home.covers(next.member, next.date) and next.service is some(name) {
+    network = home.networks[next.network]
+    if result == preview_table(home, next) {
+      network.terms.services.get(name) is some(service)
+        and home.preview(next)
+          == split.covered(next.amount, network.remaining_for(next.member), service)
+    } else {
+      home.preview(next) == home.preview(Claim { ..next, service: none })
+    }
+  }
+
+  preview_table(home, next)
+}
+
+fn preview_table(home: Household, next: Claim) -> Text {
   unicode.format_table(preview_rows(home, next), [:left, :right, :right, :right])
 }
 
