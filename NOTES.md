@@ -22,7 +22,7 @@ None.
     shown as left are exact.
 13. A credit counts once, and only for its own member and network.
 14. A file's credits count only in the plan year that it names.
-15. A credit's line agrees with what was really counted.
+15. A credit's line and a preview's note agree with what was really counted or charged.
 
 ## Other rules
 - A plan year lasts from one day to twelve months, even a first one. `through` has to come before
@@ -36,6 +36,8 @@ None.
 - Each network has its own thresholds, counters, services and visits.
 - A claim uses a visit even after a ceiling is met, but not if it's uncovered, refused, previewed or
   for 0.00.
+- A preview's note shows names as the lines outside the tables of `status` do, with U+FFFD for each
+  control character or direction mark.
 - `claims` shows the service that a claim names, even if the claim had the ordinary terms.
 - A ceiling is the most that members pay on covered claims, the deductible and copays included. It
   can stop a copay partway, and a copay may be above it.

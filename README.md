@@ -102,6 +102,12 @@ Only `visits` may be left out. With it, each member gets the service's terms on 
 claims above 0.00. Later ones have the network's ordinary terms, and so does a claim for a service
 that only another network lists. A name that no network lists is refused.
 
+When a covered claim names a service and doesn't get its terms, even for 0.00, one of these lines
+follows the preview's total:
+
+    Ordinary terms: network out doesn't list emergency
+    Ordinary terms: Ann has no office visits left
+
 `preview` shows a copay in a row of its own, `claims` gains the columns `Service` and `Copay`, and
 `status` lists the services and the visits left:
 
@@ -252,6 +258,9 @@ which leaves the network with none.
   and the copay exactly when some network lists a service.
 - `preview` has one row for each part that isn't empty, and then the total. The percentage that it
   names is that of the claim's terms, and is the one that's charged.
+- A note follows a preview's table exactly when the claim is covered, names a service and doesn't get
+  its terms, and the note's reason is true. With a note, the claim is charged as if it named no service.
+  A covered claim with no note is charged on the terms of any service that it names.
 
 The library, the reading of JSON and the reports never panic, short of running out of memory. A caller
 who builds an invalid value [does panic](#checked-at-run-time).

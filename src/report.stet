@@ -483,7 +483,26 @@ pub fn preview(home: Household, next: Claim) -> Text {
     }
   }
 
-  preview_table(home, next)
+  preview_table(home, next) + terms_note(home, next)
+}
+
+// Says why a covered claim doesn't get the terms of the service that it names. It's empty for any
+// other claim.
+fn terms_note(home: Household, next: Claim) -> Text {
+  proved require home.networks.has(next.network)
+
+  name = next.service else return ""
+  network = home.networks[next.network]
+  if not home.covers(next.member, next.date) or network.visits_left(next.member, name) != 0 {
+    return ""
+  }
+
+  service = printf.replace_control_chars(name)
+  if network.terms.services.has(name) {
+    "Ordinary terms: {printf.replace_control_chars(next.member)} has no {service} visits left\n"
+  } else {
+    "Ordinary terms: network {printf.replace_control_chars(next.network)} doesn't list {service}\n"
+  }
 }
 
 fn preview_table(home: Household, next: Claim) -> Text {

@@ -51,6 +51,7 @@ totals=$(tr -d , < out | awk 'NR > 1 { deductible += $6; copay += $7 } END { pri
 "$PROGRAM" preview roomy.json visits.json --member m9999 --date 2027-06-01 --network in --service office \
   --amount 100 > out
 grep -qE '^Shared at 20% +100\.00 +20\.00 +80\.00$' out
+grep -qxF 'Ordinary terms: m9999 has no office visits left' out
 
 # Each member has many credits in one network, which come to far more than the family's deductible.
 sed 's/"claims"/"credits_for": "2027-01-01", "credits"/; s/"date": "2027-05-01", //' household.json > credits.json

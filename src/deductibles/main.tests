@@ -436,6 +436,13 @@ test "a preview that isn't covered says nothing of its service's terms" with sce
   })
 }
 
+test "a service whose terms equal the ordinary ones has no note" with scenarios {
+  with_services(() => {
+    write_file("plan", services_plan_json.replace(`"copay": 250`, `"copay": 0`))
+    expect parts_of("emergency", "150").last() == "Total 150.00 30.00 120.00"
+  })
+}
+
 test "a copay may be above the ceiling, which stops it" with scenarios {
   with_services(() => {
     write_file("plan", services_plan_json.replace(`"copay": 30`, `"copay": 5000`))
@@ -571,6 +578,23 @@ test "a service's name can't send control characters to the terminal" with scena
     write_file("home", services_household_json.replace("office", `o\u001b[2J`))
     result = run_command("{each("status", "claims")} plan home")
     expect result.exit_code == 0 and not result.stdout.bytes.has(0x1b)
+  })
+}
+
+test "a name in a preview's note can't send control characters to the terminal" with scenarios {
+  (label, reason) = each(
+    ("in", "A\u{fffd} has no o\u{fffd} visits left"),
+    ("'u\u{1b}'", "network u\u{fffd} doesn't list o\u{fffd}"),
+  )
+
+  with_tool(() => {
+    for (file, source) in [("plan", services_plan_json), ("home", services_household_json)] {
+      renamed = source.replace("office", `o\u001b`).replace("Ann", `A\u001b`)
+      write_file(file, renamed.replace(`"out"`, `"u\u001b"`))
+    }
+
+    options = "--member 'A\u{1b}' --date 2027-03-02 --network {label} --service 'o\u{1b}'"
+    expect printed_by("preview plan home {options} --amount 1").last() == "Ordinary terms: {reason}"
   })
 }
 
