@@ -896,6 +896,57 @@ test "credits count only if the file names the plan year's first day" with scena
   })
 }
 
+// The example, with only a family deductible in the network "in".
+fn write_family_only_plan(own_deductible: Str = "12000", family_ceiling: Str = "16000") {
+  deductible = "\"individual\": {own_deductible}, \"family\": 12000"
+  ceiling = "\"individual\": 9200, \"family\": {family_ceiling}"
+  plan = plan_json.replace(`"individual": 500, "family": 1200`, deductible)
+  write_file("plan", plan.replace(`"individual": 2000, "family": 4000`, ceiling))
+}
+
+test "with only a family deductible, a member stops paying at their ceiling" with scenarios {
+  expected = """
+    Network in, 20% coinsurance
+    Family deductible: met (12,000.00 of 12,000.00 paid)
+    Family ceiling: 3,560.00 left (12,440.00 of 16,000.00 paid)
+    Member  Deductible paid        Left  Total paid  Left to ceiling
+    Ann            9,200.00  family met    9,200.00              met
+    Bob            2,800.00  family met    3,240.00         3,560.00
+    Cal                0.00  family met        0.00         3,560.00
+    """
+
+  with_tool(() => {
+    write_family_only_plan()
+    write_credits([], [("Ann", 10_000)])
+    lines = printed_by("status plan home")
+    expect lines.has("Family deductible: 2,800.00 left (9,200.00 of 12,000.00 paid)")
+    expect lines.has("Ann 9,200.00 ceiling met 9,200.00 met")
+
+    write_credits([], [("Ann", 10_000), ("Bob", 5000)])
+    expect run_command("status plan home").stdout.contains("\n\n{expected}\n\n")
+  })
+}
+
+test "with only a family deductible, a credit stops counting at its member's ceiling"
+    with scenarios {
+  with_tool(() => {
+    write_family_only_plan()
+    expect rows_after([credit("Ann", "10000")]).last()
+      == "Credit for Ann: 10,000.00 from an earlier plan, of which 9,200.00 counts"
+    expect printed_by("{ann_previews} --amount 1000").last() == "Total 1,000.00 0.00 1,000.00"
+    expect printed_by("{ann_previews.replace("Ann", "Bob")} --amount 5000").last()
+      == "Total 5,000.00 3,240.00 1,760.00"
+  })
+}
+
+test "any other ceiling that's below its deductible is refused" with scenarios {
+  (own_deductible, family_ceiling) = each(("12000", "11999.99"), ("11999.99", "16000"))
+  with_tool(() => {
+    write_family_only_plan(own_deductible, family_ceiling)
+    expect_refused("plan: networks.in: the ceiling is below the deductible, which it includes")
+  })
+}
+
 fn printed_by(command: Str) -> List<Text> {
   result = run_command(command)
   expect result.exit_code == 0 and result.stderr == ""
