@@ -28,6 +28,8 @@ pub data Draw {
   ceiling_steps: (Cents, Cents)?,
   percent: Percent,
   offers: [Offer?; 2] = [none, none],
+  // The member's deductible is raised to the family's, which can put it above their ceiling.
+  is_family_only: Bool = false,
 }
 
 pub data Model {
@@ -40,7 +42,7 @@ pub data Model {
 
 pub fn Draw.model(self) -> Model {
   Model {
-    own_deductible: @base,
+    own_deductible: if @is_family_only { @base + @family_step } else { @base },
     family_deductible: @base + @family_step,
     ceilings: @ceiling_steps.map(
       ((own, family)) => (@base + own, @base + max(@family_step, own) + family)
@@ -116,7 +118,8 @@ pub fn Model.charge(
   (deductible, copay, total)
 }
 
-// Each cent of a credit is paid as deductible, unless the person's or the family's is already met.
+// Each cent of a credit is paid as deductible, unless the person's or the family's is already met,
+// or the person's ceiling is.
 pub fn Model.credit(self, history: [Charge], credit: Carried) -> Charge {
   family = history.filter(charge => charge.bill.label == credit.label)
   own = family.filter(charge => charge.bill.person == credit.person)
@@ -124,6 +127,7 @@ pub fn Model.credit(self, history: [Charge], credit: Carried) -> Charge {
   for _ in 0..credit.cents {
     if own.sum(charge => charge.deductible) + paid == @own_deductible { break }
     if family.sum(charge => charge.deductible) + paid == @family_deductible { break }
+    if @ceilings?.0 == own.sum(charge => charge.total) + paid { break }
     paid += 1
   }
 

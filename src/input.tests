@@ -47,6 +47,23 @@ test "a ceiling may equal the deductible, and a family's threshold a member's" {
   expect problem_after(`"family": 1200`, `"family": 500`) == "accepted"
 }
 
+test "a plan is accepted exactly when its four thresholds make sense together" {
+  (own, family) = (each(0..4), each(0..4))
+  (own_ceiling, family_ceiling) = (each(0..4), each(0..4))
+  source = plan_json
+    .replace(`500, "family": 1200`, "{own}, \"family\": {family}")
+    .replace(`2000, "family": 4000`, "{own_ceiling}, \"family\": {family_ceiling}")
+
+  is_swapped = own > family or own_ceiling > family_ceiling
+  has_own_deductible = own < family
+  is_ceiling_low = family_ceiling < family or has_own_deductible and own_ceiling < own
+  if is_swapped or is_ceiling_low {
+    expect read_plan(source) fails InvalidInput { .. }
+  } else {
+    expect read_plan(source).networks["in"].ceiling?.individual.units == own_ceiling * 100
+  }
+}
+
 test "a plan year or a membership may last one day, and a household may have no claims" {
   plan = read_plan(plan_json.replace("2027-12-31", "2027-01-01"))
   source = `{"members": {"Ann": [{"from": "2027-01-01", "through": "2027-01-01"}]}}`

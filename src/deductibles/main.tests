@@ -1056,3 +1056,34 @@ test "each command prints what the model does, on both sides of every threshold,
     }
   })
 }
+
+// The only deductible is the family's 7 cents. A member's ceiling is 5, and the family's is 9.
+test "each command prints what the model does, on both sides of every threshold, with only a family deductible"
+    with scenarios {
+  inside = Draw {
+    base: 3,
+    family_step: 4,
+    ceiling_steps: (2, 2),
+    percent: 50,
+    is_family_only: true,
+  }
+
+  outside = Draw { base: 1, family_step: 0, ceiling_steps: none, percent: 30 }
+  tenures: [Tenure; 3] = [:all_year, :during([]), :during([])]
+  with_tool(() => {
+    for ann in [0, 4, 5, 6] {
+      for bob in [0, 1, 2, 3, 6] {
+        for claimed in [0, 1, 7] {
+          credits: List<Carried> = [
+            Carried { person: :ann, label: :inside, cents: ann },
+            Carried { person: :bob, label: :inside, cents: bob },
+          ]
+
+          bills: List<Bill> = [Bill { person: :ann, month: 3, label: :inside, cents: claimed }]
+          next = Bill { person: :ann, month: 4, label: :inside, cents: 10 }
+          check_commands(Case { inside, outside, tenures, credits, bills }, next)
+        }
+      }
+    }
+  })
+}
