@@ -6,7 +6,8 @@ None.
 ## Rules that must always hold
 1. The member's and the insurer's shares add up to each claim exactly, and neither is negative.
 2. Nobody pays more toward a deductible once either their own or the family's is met.
-3. Nobody's covered spending passes their ceiling, and the family's never passes the family's.
+3. Under every plan that's accepted, nobody's covered spending passes their ceiling, credits
+   included, and the family's never passes the family's.
 4. What a member has paid stays in the family's total after they leave.
 5. A claim counts only for its own member and network, and only if they were covered that day.
 6. A preview shows exactly what the claim would cost if it came next, with credits too, and changes
@@ -72,4 +73,4 @@ None.
 - One refused credit or claim, or an unknown or repeated name in the JSON, refuses the whole file.
 - An option that's given twice is a wrong command line, and neither value is used.
 - A plan is refused if an individual threshold is above the family's, or a ceiling is below its
-  deductible.
+  deductible. Only the individual ceiling may be, and only if the two deductible amounts are equal.

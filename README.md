@@ -69,7 +69,8 @@ Both are JSON. Start from [example/plan.json](example/plan.json) and
 
 - **A plan** has the first and last days of its year, and terms for each network label. `ceiling`
   includes the deductible, and is left out if there is none. If a plan has only a family threshold,
-  give `individual` the same amount.
+  give `individual` the same amount. A ceiling can't be below its deductible, except that the individual
+  one may be when the two deductible amounts are equal. A member then stops paying at that ceiling.
 - **A plan year** lasts from one day to twelve months, even a first one. `through` has to come before
   the first anniversary of `from`, and the anniversary of 29 February is 1 March. So to renew a plan,
   change both dates, and drop the household's claims and [credits](#credits).
@@ -164,8 +165,8 @@ no date, and counts whatever their periods of membership are. It isn't a claim, 
     ...
 
 Credits count in the order listed, each up to what's left of its member's and the family's
-deductible. The rest counts toward nothing, not even a ceiling. A member's line has the sum that was
-reported, and says so if less was counted:
+deductible, and of its member's ceiling. The rest counts toward nothing, not even a ceiling. A member's
+line has the sum that was reported, and says so if less was counted:
 
     Credit for Ann: 700.00 from an earlier plan, of which 500.00 counts
 
@@ -206,7 +207,8 @@ which leaves the network with none.
 - No copay, and nothing paid on a claim that skips the deductible, counts toward a deductible.
 - Nobody pays more toward a deductible once their own or the family's is met.
 - Each credit in the list counts once, and only for its own member and network. It counts up to what's
-  left of its member's and the family's deductible. It adds no claim and uses no visit.
+  left of its member's and the family's deductible, and of its member's ceiling. It adds no claim and
+  uses no visit.
 - A member's total is what they've paid on covered claims, plus the part of their credits that counted.
   The family's is the sum of every member's, including those who have left. The deductible paid is
   added up in the same way. A claim counts only in its own network, and only if its member was covered
@@ -276,8 +278,8 @@ who builds an invalid value [does panic](#checked-at-run-time).
 - The command line, opening the files, printing, exit codes and the wording of errors.
 - Which reason is given for a claim that has several faults, or when `visits_left` fails, and
   that the first refused credit is the one that's named.
-- Which plans, services and memberships count as valid, such as that a ceiling may equal its deductible, and
-  that a plan year may last a full twelve months.
+- Which plans, services and memberships count as valid, such as when a ceiling may be below its
+  deductible, and that a plan year may last a full twelve months.
 - What the files' fields are called, and which of them can't be left out.
 - That another project can add and import the library, and panics if it builds too long a plan year.
 

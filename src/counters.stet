@@ -118,7 +118,7 @@ pub spec fn is_left_for_family(left: Remaining, terms: Terms, deductible: Int, t
     and (meets_deductible or left.deductible == to_ceiling)
 }
 
-// The family's ceiling can be met before a deductible is, and then the rest of that is never owed.
+// A ceiling can be met before a deductible is, and then the rest of that is never owed.
 fn remaining_within(deductible: Money, ceiling: Money?) -> Remaining {
   Remaining { deductible: min(deductible, ceiling else deductible), ceiling }
 }
@@ -225,12 +225,17 @@ internal fn Counters.credit(edit self, member: Str, amount: Money) -> Money {
   proved require @family.total == @family.deductible
   proved require @paid_by(member).total == @paid_by(member).deductible
 
-  // All of it counts, unless that would overpay the member's or the family's deductible.
+  // All of it counts, unless that would overpay the member's or the family's deductible, or pass
+  // the member's ceiling.
   spec own = (old self).paid_by(member)
   spec limit = (old @terms).deductible
   spec own_room = limit.individual.units - own.deductible.units
   spec family_room = limit.family.units - (old @family).deductible.units
-  claim result.units == min(amount.units, min(own_room, family_room))
+  spec fitting = min(amount.units, min(own_room, family_room))
+  claim result.units == match (old @terms).ceiling {
+    some(ceiling) => min(fitting, ceiling.individual.units - own.total.units)
+    none => fitting
+  }
 
   claim @family.is_credited(old @family, result) and @paid_by(member).is_credited(own, result)
   claim every other: Text {

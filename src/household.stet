@@ -46,7 +46,7 @@ pub data Entry { filed: Claim, split: Split }
 // Deductible that a member paid under an earlier plan, as its insurer reported it.
 pub data Credit { member: Text, network: Text, amount: Money }
 
-// `counted` is less than was reported if the member's or the family's deductible had less left.
+// `counted` is less than was reported if a deductible or the member's ceiling had less left.
 pub data CreditEntry { reported: Credit, counted: Money }
 
 // `index` is the credit's position in the list, from 0.
@@ -78,7 +78,7 @@ pub type Household {
   claim every entry in @entries { @from <= entry.filed.date <= @through }
   claim every entry in @entries { entry.agrees_with(@members) }
 
-  // Each credit counts in full, unless those before it left less of a deductible.
+  // Each credit counts in full, unless less was left of a deductible or its member's ceiling.
   claim every index, credit in @credits {
     @members.has(credit.reported.member)
       and @networks.get(credit.reported.network) is some(network)
@@ -150,9 +150,12 @@ pub spec fn counted_for(credits: [CreditEntry], member: Str, label: Str) -> Int 
 
 // The cents that a credit counts for, after these others.
 spec fn due(credit: Credit, earlier: [CreditEntry], listed: Terms) -> Int {
-  own = listed.deductible.individual.units - counted_for(earlier, credit.member, credit.network)
+  paid = counted_for(earlier, credit.member, credit.network)
+  own = listed.deductible.individual.units - paid
   family = listed.deductible.family.units - counted_in(earlier, credit.network)
-  min(credit.amount.units, min(own, family))
+  fitting = min(credit.amount.units, min(own, family))
+  ceiling = listed.ceiling else return fitting
+  min(fitting, ceiling.individual.units - paid)
 }
 
 spec fn Household.family_deductible_in(self, label: Str) -> Int {
@@ -232,7 +235,8 @@ pub fn Household.new(plan: Plan, take members: Map<Text, List<Membership>>) -> H
 }
 
 // Starts a plan year with deductible that was paid under an earlier plan. The credits count in the
-// order listed, each up to what's left of its member's and the family's deductible.
+// order listed, each up to what's left of its member's deductible and ceiling, and of the family's
+// deductible.
 pub fn Household.with_credits(
   plan: Plan,
   take members: Map<Text, List<Membership>>,

@@ -34,5 +34,8 @@ internal fn Terms.ordinary(self) -> Service {
 
 fn is_within(deductible: Limit, ceiling: Limit?) -> Bool {
   most = ceiling else return true
-  deductible.individual <= most.individual and deductible.family <= most.family
+
+  // Equal amounts mean that there's only a family deductible, which one member needn't pay all of.
+  is_family_only = deductible.individual == deductible.family
+  (is_family_only or deductible.individual <= most.individual) and deductible.family <= most.family
 }
