@@ -947,6 +947,29 @@ test "any other ceiling that's below its deductible is refused" with scenarios {
   })
 }
 
+test "every command refuses two members whose names look alike" with scenarios {
+  with_tool(() => {
+    write_visits(["Ann", "Ann "], [("Ann", "-", 500), ("Ann ", "-", 500)])
+    expect_refused(`home: members: two names look alike: "Ann "`)
+  })
+}
+
+test "a name that's accepted still has to be matched exactly" with scenarios {
+  with_tool(() => {
+    write_visits(["Ann "], [("Ann ", "-", 500)])
+    expect printed_by("status plan home").has("Ann 500.00 met 500.00 1,500.00")
+    expect run_command("{ann_previews} --amount 100") == CommandResult {
+      exit_code: 1,
+      stderr: "deductibles: can't preview that claim: the household has no such member\n",
+    }
+
+    write_visits(["Ann "], [("Ann", "-", 500)])
+    expect_refused("home: claims[0]: the household has no such member")
+    write_credits([credit("Ann ", "100")])
+    expect_refused("home: credits[0]: the household has no such member")
+  })
+}
+
 fn printed_by(command: Str) -> List<Text> {
   result = run_command(command)
   expect result.exit_code == 0 and result.stderr == ""
