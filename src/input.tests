@@ -270,3 +270,77 @@ test "with no credits, credits_for may be any date" {
   expect problem_with_fields(credits + `"credits_for": "2027"`)
     .starts_with("credits_for: must be a date")
 }
+
+// Names that a reader can tell apart. Each has one or two ways to encode it.
+table Name    | composed: Str | decomposed: Str {
+  ann         | "Ann"         | "Ann"
+  lower_ann   | "ann"         | "ann"
+  spaced_ann  | "An n"        | "An n"
+  zoe         | "Zoe"         | "Zoe"
+  acute_zoe   | "Zo\u{e9}"    | "Zoe\u{301}"
+  grave_zoe   | "Zo\u{e8}"    | "Zoe\u{300}"
+  two_accents | "L\u{1ec7}"   | "Le\u{302}\u{323}"
+  blank       | ""            | ""
+}
+
+table Invisible | text: Str {
+  soft_hyphen   | "\u{ad}"
+  joiner        | "\u{34f}"
+  zero_width    | "\u{200b}"
+  left_to_right | "\u{200e}"
+  filler        | "\u{3164}"
+  order_mark    | "\u{feff}"
+  tag           | "\u{e0041}"
+}
+
+table Edge    | text: Str {
+  space       | " "
+  tab         | "\t"
+  no_break    | "\u{a0}"
+  ideographic | "\u{3000}"
+  invisible   | "\u{200e}"
+}
+
+// One way to write a name. `between` follows each of its characters.
+data Spelling {
+  name: Name,
+  is_composed: Bool,
+  between: Invisible?,
+  before: List<Edge>,
+  after: List<Edge>,
+}
+
+fn Spelling.written(self) -> Text {
+  var text = @before.map(edge => edge.text).join("")
+  letters = if @is_composed { @name.composed } else { @name.decomposed }
+  for letter in letters.chars { text.add("{letter}{@between?.text else ""}") }
+  text + @after.map(edge => edge.text).join("")
+}
+
+// Says why a household is refused that has these members, and then these other fields.
+fn problem_with_members(names: [Text], others: Str = "") -> Text {
+  members = names.map(name => "{json.encode(name)}: []").join(", ")
+  _ = read_household(read_plan(plan_json), "\{\"members\": \{{members}}{others}}") catch e {
+    return e.text()
+  }
+
+  "accepted"
+}
+
+test "members are refused exactly when two are spellings of one name" (drawn: [Spelling; 3]) {
+  var spellings = List<Spelling>()
+  for spelling in drawn {
+    // A name that's repeated exactly is refused as JSON.
+    if not spellings.any(other => other.written() == spelling.written()) {
+      spellings.push(spelling)
+    }
+  }
+
+  problem = problem_with_members(spellings.map(spelling => spelling.written()))
+  doubled = spellings.filter(one => spellings.count(other => other.name == one.name) > 1)
+  if doubled.is_empty() {
+    expect problem == "accepted"
+  } else {
+    expect doubled.any(one => problem == "members: two names look alike: \"{one.written()}\"")
+  }
+}
