@@ -49,7 +49,9 @@ None.
 - A credit is refused for its member first, then its network, even if it's for 0.00. One for 0.00
   needs `credits_for` too.
 - A household file is refused for its JSON first, which includes a missing field or a bad amount or
-  date in a credit or a claim. Then it's refused for `credits_for`, then a credit, then a claim.
+  date in a credit or a claim. Then it's refused for names that look alike, then `credits_for`, then
+  a credit, then a claim.
+- Of two names that look alike, the error quotes the later one.
 - `status` shows amounts left for someone who has left.
 - A library caller who builds an invalid value panics. One who needs a failure reads it as JSON.
 - Amounts are whole cents, from 0 to 92,233,720,368,547,758.07. Coinsurance is a whole percentage,

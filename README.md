@@ -77,6 +77,11 @@ Both are JSON. Start from [example/plan.json](example/plan.json) and
 - **A household** has each member's periods of membership, and the claims in the order that they
   count. `from` and `through` are both covered days, and a current member has no `through`. A claim
   on any other day is uncovered: the member pays it all, and it counts toward nothing.
+- **Members' names** can't look alike. A file is refused if two are the same once invisible characters
+  (Unicode's default ignorable ones) are dropped, whitespace at either end is trimmed, and accented
+  letters are encoded alike. Case and accents still tell names apart. Other look-alikes, such as a
+  Cyrillic letter for a Latin one, aren't caught, nor are a library caller's names checked. Claims,
+  credits and previews have to match a name exactly.
 
 ### Services
 A network may give some kinds of care terms of their own, as
@@ -235,9 +240,12 @@ which leaves the network with none.
 - The household that's read has that plan's year and terms, the file's members, and exactly the
   file's credits and claims, in the file's order.
 - A file's credits count only in the plan year that it names.
-- Once its JSON has been read, a household is accepted if any credits are for the plan year, each credit
-  and claim has a known member and network, each claim has a known service or none and a date in the
-  plan year, and the credits and claims together aren't above the largest amount.
+- No two members of a household that's read have names that are the same once they're tidied for
+  comparing. That tidying drops, trims and encodes the right characters is only tested.
+- Once its JSON has been read, a household is accepted if its names differ in that way, any credits are
+  for the plan year, each credit and claim has a known member and network, each claim has a known
+  service or none and a date in the plan year, and the credits and claims together aren't above the
+  largest amount.
 
 **The reports.** These stop at single lines and at the rows of each table.
 

@@ -5,6 +5,7 @@ must not panic
 
 import json { Json }
 import time { Date }
+import unicode
 import ./household { Claim, Credit, Household, Membership, Plan }
 
 data HouseholdFile {
@@ -51,11 +52,14 @@ pub fn read_household(plan: Plan, source: [u8]) -> Household {
     }
   }
 
+  claim if succeeds { are_told_apart(result.members) }
+
   claim if decode<HouseholdFile>(source) returns file {
-    if is_countable(plan, file) { succeeds }
+    if are_told_apart(file.members) and is_countable(plan, file) { succeeds }
   }
 
   file = decode<HouseholdFile>(source)
+  check_names(file.members)
   check_credits_for(plan, file)
 
   spec listed = file
@@ -87,6 +91,46 @@ pub fn read_household(plan: Plan, source: [u8]) -> Household {
   }
 
   home
+}
+
+// Someone who's listed under two names that look alike would pay two deductibles.
+fn check_names(members: Map<Text, List<Membership>>) {
+  claim succeeds == are_told_apart(members)
+
+  var seen = Set<Text>()
+  for name, _ in members {
+    invariant every key in seen {
+      any one, _ in members { not _rest.has(one) and appearance(one) == key }
+    }
+
+    invariant every one, _ in members { _rest.has(one) or seen.has(appearance(one)) }
+    invariant every one, _ in members {
+      every other, _ in members {
+        _rest.has(one) or _rest.has(other) or one == other or appearance(one) != appearance(other)
+      }
+    }
+
+    if not seen.add(appearance(name)) {
+      fail InvalidInput { path: "members", reason: "two names look alike: \"{name}\"" }
+    }
+  }
+}
+
+spec fn are_told_apart(members: Map<Text, List<Membership>>) -> Bool {
+  every one, _ in members {
+    every other, _ in members { one == other or appearance(one) != appearance(other) }
+  }
+}
+
+// Invisible characters go first, since one can hide a space from `trim` or an accent from `nfc`.
+// `unicode.name_key` won't do, as it keeps them and ignores case.
+fn appearance(name: Str) -> Text {
+  var visible = ""
+  for c in name.chars {
+    if not unicode.is_default_ignorable(c) { visible.push_char(c) }
+  }
+
+  unicode.nfc(unicode.trim(visible))
 }
 
 // A credit has no date, so last year's would otherwise count again once the plan is renewed.

@@ -344,3 +344,18 @@ test "members are refused exactly when two are spellings of one name" (drawn: [S
     expect doubled.any(one => problem == "members: two names look alike: \"{one.written()}\"")
   }
 }
+
+test problem_with_members {
+  ["Ann", "Ann "]                    => `members: two names look alike: "Ann "`
+  ["Ann", "Bob", "Ann\u{a0}"]        => "members: two names look alike: \"Ann\u{a0}\""
+  ["Ann \u{200e}", "Ann"]            => `members: two names look alike: "Ann"`
+  ["Zo\u{e9}", "Zoe\u{301}"]         => "members: two names look alike: \"Zoe\u{301}\""
+  ["Ann", "ann", "Zoe", "Zo\u{e9}"]  => "accepted"
+  ["Ann "]                           => "accepted"
+  ["Ann", "\u{410}nn", "\u{ff21}nn"] => "accepted"  // A Cyrillic or a wide A isn't caught.
+}
+
+test "names are checked before credits_for" {
+  credits = `, "credits": [{"member": "Ann", "network": "in", "amount": 300}]`
+  expect problem_with_members(["Ann", "Ann "], credits) == `members: two names look alike: "Ann "`
+}

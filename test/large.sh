@@ -33,6 +33,13 @@ totals=$(tr -d , < out | awk '$3 == "in" { paid += $5 + $6 } END { print NR - 1,
 "$PROGRAM" preview plan.json household.json --member m1 --date 2027-06-01 --network out --amount 100 > out
 grep -qE '^Total +100\.00 +40\.00 +60\.00$' out
 
+# The last member's name looks like the first's.
+sed 's/"m9999": /"m0 ": /' household.json > alike.json
+code=0
+"$PROGRAM" status plan.json alike.json 2> err || code=$?
+[ "$code" = 1 ]
+grep -qF 'members: two names look alike: "m0 "' err
+
 # With no deductible of their own, every member has met it, so status has to look at them all.
 sed 's/"individual": 1000/"individual": 0/' plan.json > none_own.json
 "$PROGRAM" status none_own.json household.json > out

@@ -951,6 +951,10 @@ test "every command refuses two members whose names look alike" with scenarios {
   with_tool(() => {
     write_visits(["Ann", "Ann "], [("Ann", "-", 500), ("Ann ", "-", 500)])
     expect_refused(`home: members: two names look alike: "Ann "`)
+
+    // The name can't send control characters to the terminal.
+    write_visits([`A\u001b`, `A\u001b `], [])
+    expect_refused(`home: members: two names look alike: "A\x1b "`)
   })
 }
 
