@@ -240,12 +240,12 @@ which leaves the network with none.
 - The household that's read has that plan's year and terms, the file's members, and exactly the
   file's credits and claims, in the file's order.
 - A file's credits count only in the plan year that it names.
-- No two members of a household that's read have names that are the same once they're tidied for
-  comparing. That tidying drops, trims and encodes the right characters is only tested.
-- Once its JSON has been read, a household is accepted if its names differ in that way, any credits are
-  for the plan year, each credit and claim has a known member and network, each claim has a known
-  service or none and a date in the plan year, and the credits and claims together aren't above the
-  largest amount.
+- Every member's name is compared with every other's, and the file is refused if two look alike. Which
+  names count as looking alike is only tested.
+- Once its JSON has been read, a household is accepted if no two names look alike, any credits are for
+  the plan year, each credit and claim has a known member and network, each claim has a known service
+  or none and a date in the plan year, and the credits and claims together aren't above the largest
+  amount.
 
 **The reports.** These stop at single lines and at the rows of each table.
 
@@ -284,8 +284,8 @@ who builds an invalid value [does panic](#checked-at-run-time).
 - That a household file isn't refused for its JSON when that's correctly written.
 - How an amount, a date or a period is written, and the words of a family line's ending.
 - The command line, opening the files, printing, exit codes and the wording of errors.
-- Which reason is given for a claim that has several faults, or when `visits_left` fails, and
-  that the first refused credit is the one that's named.
+- Which reason is given for a file or a claim that has several faults, or when `visits_left` fails,
+  and that the first refused credit is the one that's named.
 - Which plans, services and memberships count as valid, such as when a ceiling may be below its
   deductible, and that a plan year may last a full twelve months.
 - What the files' fields are called, and which of them can't be left out.

@@ -451,6 +451,8 @@ fn add_service_cells(edit row: List<Text>, take service: Text, take copay: Text)
 
 // Shows each part that a claim would be split into, and who would pay it.
 pub fn preview(home: Household, next: Claim) -> Text {
+  claim if home.preview(next) returns _ { succeeds }
+
   // A note follows the table exactly when a covered claim names a service and doesn't get its
   // terms, and the reason that it gives is true.
   claim if succeeds {
