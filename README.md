@@ -48,7 +48,7 @@ joins would owe. It then says so:
     Family deductible: 200.00 left (1,000.00 of 1,200.00 paid), but every member has met their own
 
 "Every member" means those who are covered on at least one day of the plan year. If there are none,
-nothing is added.
+nothing is added. This is decided separately for the deductible and the ceiling, in each network.
 
     $ tmp/deductibles preview example/plan.json example/household.json \
         --member Cal --date 2027-09-01 --network in --amount 9000
@@ -67,16 +67,21 @@ file that can't be read, and with 101 if its output can't be written.
 Both are JSON. Start from [example/plan.json](example/plan.json) and
 [example/household.json](example/household.json).
 
-- **A plan** has the first and last days of its year, and terms for each network label. `ceiling`
-  includes the deductible, and is left out if there is none. If a plan has only a family threshold,
-  give `individual` the same amount. A ceiling can't be below its deductible, except that the individual
-  one may be when the two deductible amounts are equal. A member then stops paying at that ceiling.
+- **A plan** has the first and last days of its year, and terms for each network label. Each network
+  has its own thresholds, counters, services and visits. `ceiling` is the most that members pay on
+  covered claims, the deductible included, and is left out if there is none.
+- **A threshold's** `individual` amount can't be above the family's. If a plan has only a family
+  threshold, give both the same amount. A ceiling can't be below its deductible, except that the
+  individual one may be when the two deductible amounts are equal. A member then stops paying at that
+  ceiling.
 - **A plan year** lasts from one day to twelve months, even a first one. `through` has to come before
   the first anniversary of `from`, and the anniversary of 29 February is 1 March. So to renew a plan,
   change both dates, and drop the household's claims and [credits](#credits).
-- **A household** has each member's periods of membership, and the claims in the order that they
-  count. `from` and `through` are both covered days, and a current member has no `through`. A claim
-  on any other day is uncovered: the member pays it all, and it counts toward nothing.
+- **A household** has each member's periods of membership, and the claims, which count in the order
+  listed and not by date. `from` and `through` are both covered days, and a current member has no
+  `through`. A claim that's dated on a covered day is covered, even if it arrives after its member has
+  left. One on any other day of the plan year is uncovered: the member pays it all, and it counts
+  toward nothing. One that's dated outside the plan year is refused.
 - **Members' names** can't look alike. A file is refused if two are the same once invisible characters
   (Unicode's default ignorable ones) are dropped, whitespace at either end is trimmed, and accented
   letters are encoded alike. Case and accents still tell names apart. Other look-alikes, such as a
@@ -134,7 +139,7 @@ follows the preview's total:
 
 Care that skips the deductible can take someone to their ceiling without meeting their deductible.
 Their row then says "ceiling met". Once every member has met one or the other, and not all have met
-their deductible, the family's line says:
+their deductible, a family line that still shows an amount left says:
 
     Family deductible: 1,200.00 left (0.00 of 1,200.00 paid), but no member can be charged it
 
@@ -148,9 +153,9 @@ have already paid, as [example/credits_household.json](example/credits_household
       {"member": "Ann", "network": "in", "amount": 300}
     ]
 
-`credits_for` is the first day of the plan year that the credits are for. A file that lists any credit
-is refused unless that's the plan's `from`, so last year's can't count again. With no credits it may be
-left out, and any date there has no effect.
+`credits_for` is the first day of the plan year that the credits are for. A file that lists any credit,
+even one for 0.00, is refused unless that's the plan's `from`, so last year's can't count again. With no
+credits it may be left out, and any date there has no effect.
 
 A credit needs all three fields. It counts as deductible that the member paid in that network
 before the first claim, so it counts toward their own and the family's deductible and ceiling. It has
