@@ -9,6 +9,18 @@ const credits_household_json: [u8] = embed "../../example/credits_household.json
 const services_plan_json: [u8] = embed "../../example/services_plan.json"
 const services_household_json: [u8] = embed "../../example/services_household.json"
 
+// Runs a command on a new simulated machine, which has the files "plan" and "home".
+pub fn run_on_files(plan: Str, home: Str, command: Str) -> CommandResult {
+  var result = CommandResult {}
+  scenarios.run(main, autostart: false, () => {
+    write_file("plan", plan)
+    write_file("home", home)
+    result = run_command(command)
+  })
+
+  result
+}
+
 // The machine starts with the example, in the files "plan" and "home".
 fn with_tool(scene: fn()) {
   scenarios.run(main, autostart: false, () => {
@@ -29,58 +41,6 @@ fn write_claims(claims: [(Str, Int)]) {
     "home",
     `{"members": {` + members.join(",") + `}, "claims": [` + listed.join(",") + "]}",
   )
-}
-
-test "status shows each network's progress" with scenarios {
-  expected = """
-    Plan year 2027-01-01 to 2027-12-31, 5 claims
-
-    Member  Covered
-    Ann     from 2024-03-01
-    Bob     2024-03-01 to 2027-06-30
-    Cal     from 2027-02-10
-
-    Network in, 20% coinsurance
-    Family deductible: 150.00 left (1,050.00 of 1,200.00 paid)
-    Family ceiling: 1,450.00 left (2,550.00 of 4,000.00 paid)
-    Member  Deductible paid    Left  Total paid  Left to ceiling
-    Ann              500.00     met    2,000.00              met
-    Bob              450.00   50.00      450.00         1,450.00
-    Cal              100.00  150.00      100.00         1,450.00
-
-    Network out, 40% coinsurance
-    Family deductible: 1,679.50 left (320.50 of 2,000.00 paid)
-    Family ceiling: none (320.50 paid)
-    Member  Deductible paid      Left  Total paid  Left to ceiling
-    Ann                0.00  1,000.00        0.00       no ceiling
-    Bob                0.00  1,000.00        0.00       no ceiling
-    Cal              320.50    679.50      320.50       no ceiling
-
-    """
-
-  with_tool(() => {
-    expect run_command("status plan home") == CommandResult { stdout: expected }
-  })
-}
-
-test "status says when the family's deductible has ended a member's" with scenarios {
-  with_tool(() => {
-    write_claims([("A", 500), ("B", 500), ("C", 500)])
-    lines = run_command("status plan home").stdout.lines().map(line => Text(line))
-    expect lines.has("Family deductible: met (1,200.00 of 1,200.00 paid)")
-    expect lines.has("B                500.00         met      500.00         1,500.00")
-    expect lines.has("C                200.00  family met      260.00         1,740.00")
-  })
-}
-
-test "status says when the family's ceiling has ended the deductibles" with scenarios {
-  with_tool(() => {
-    write_claims([("A", 50_000), ("B", 50_000)])
-    lines = run_command("status plan home").stdout.lines().map(line => Text(line))
-    expect lines.has("Family deductible: not met, but the ceiling is (1,000.00 of 1,200.00 paid)")
-    expect lines.has("Family ceiling: met (4,000.00 of 4,000.00 paid)")
-    expect lines.has("C                  0.00  ceiling met        0.00       family met")
-  })
 }
 
 const since_2024 = `{"from": "2024-03-01"}`
@@ -186,29 +146,6 @@ test "there's no ending if nobody counts" with scenarios {
       "Family deductible: 1,200.00 left (0.00 of 1,200.00 paid)",
       "Family ceiling: 4,000.00 left (0.00 of 4,000.00 paid)",
     ]
-  })
-}
-
-test "status shows all of a member's periods, or that they have none" with scenarios {
-  members = [
-    `"Ann": []`,
-    `"Bob": [{"from": "2027-01-01", "through": "2027-03-31"},`
-      + `{"from": "2027-06-01", "through": "2027-06-01"}, {"from": "2027-09-01"}]`,
-  ]
-
-  expected = """
-    Plan year 2027-01-01 to 2027-12-31, 0 claims
-
-    Member  Covered
-    Ann     never
-    Bob     2027-01-01 to 2027-03-31, 2027-06-01 to 2027-06-01, from 2027-09-01
-
-    Network in
-    """
-
-  with_tool(() => {
-    write_file("home", `{"members": {` + members.join(",") + "}}")
-    expect run_command("status plan home").stdout.starts_with(expected)
   })
 }
 
