@@ -45,109 +45,6 @@ fn write_claims(claims: [(Str, Int)]) {
 
 const since_2024 = `{"from": "2024-03-01"}`
 const left_last_year = `{"from": "2024-03-01", "through": "2026-12-31"}`
-const joins_next_year = `{"from": "2028-01-01"}`
-
-// Returns the family lines of "in" and then of "out", for members with these periods and claims.
-fn family_lines(members: [(Str, Str)], claims: [(Str, Str)], network: Str = "in") -> List<Text> {
-  periods = members.map(((member, spans)) => "\"{member}\": [{spans}]")
-  listed = claims.map(((member, amount)) => {
-    "\{\"member\": \"{member}\", \"date\": \"2027-03-02\", "
-      + "\"network\": \"{network}\", \"amount\": {amount}}"
-  })
-
-  write_file(
-    "home",
-    `{"members": {` + periods.join(",") + `}, "claims": [` + listed.join(",") + "]}",
-  )
-
-  printed_by("status plan home").filter(line => line.starts_with("Family "))
-}
-
-test "status says when someone who's covered alone has met their own" with scenarios {
-  with_tool(() => {
-    expect family_lines([("Ann", since_2024)], [("Ann", "10000")]) == [
-      "Family deductible: 700.00 left (500.00 of 1,200.00 paid), but every member has met their own",
-      "Family ceiling: 2,000.00 left (2,000.00 of 4,000.00 paid), but every member has met their own",
-      "Family deductible: 2,000.00 left (0.00 of 2,000.00 paid)",
-      "Family ceiling: none (0.00 paid)",
-    ]
-  })
-}
-
-test "the ending is decided for each threshold, to the cent" with scenarios {
-  with_tool(() => {
-    members = [("Ann", since_2024), ("Bob", since_2024)]
-    expect family_lines(members, [("Ann", "500"), ("Bob", "500")])[..2] == [
-      "Family deductible: 200.00 left (1,000.00 of 1,200.00 paid), but every member has met their own",
-      "Family ceiling: 3,000.00 left (1,000.00 of 4,000.00 paid)",
-    ]
-
-    expect family_lines(members, [("Ann", "500"), ("Bob", "499.99")])[0]
-      == "Family deductible: 200.01 left (999.99 of 1,200.00 paid)"
-  })
-}
-
-test "the ending is decided for each network, and a missing ceiling has none" with scenarios {
-  with_tool(() => {
-    expect family_lines([("Ann", since_2024)], [("Ann", "1000")], "out") == [
-      "Family deductible: 1,200.00 left (0.00 of 1,200.00 paid)",
-      "Family ceiling: 4,000.00 left (0.00 of 4,000.00 paid)",
-      "Family deductible: 1,000.00 left (1,000.00 of 2,000.00 paid), but every member has met their own",
-      "Family ceiling: none (1,000.00 paid)",
-    ]
-  })
-}
-
-// The deductible's line once Ann and Bob have met their own, and Cal has paid nothing.
-fn line_with_cal(periods: Str) -> Text {
-  members = [("Ann", since_2024), ("Bob", since_2024), ("Cal", periods)]
-  family_lines(members, [("Ann", "500"), ("Bob", "500")])[0]
-}
-
-test "a member who's never covered in the plan year doesn't count" with scenarios {
-  periods = each(left_last_year, joins_next_year, "{left_last_year}, {joins_next_year}", "")
-  with_tool(() => {
-    expect line_with_cal(periods)
-      == "Family deductible: 200.00 left (1,000.00 of 1,200.00 paid), but every member has met their own"
-  })
-}
-
-test "a member who's covered on any day of the plan year counts" with scenarios {
-  periods = each(
-    `{"from": "2024-03-01", "through": "2027-01-01"}`,
-    `{"from": "2027-12-31"}`,
-    `{"from": "2024-03-01", "through": "2027-06-30"}`,
-    `{"from": "2024-03-01", "through": "2030-01-01"}`,
-    joins_next_year + `, {"from": "2027-05-05", "through": "2027-05-05"}, ` + left_last_year,
-  )
-
-  with_tool(() => {
-    expect line_with_cal(periods) == "Family deductible: 200.00 left (1,000.00 of 1,200.00 paid)"
-  })
-}
-
-test "a family line with no amount left has no ending" with scenarios {
-  with_tool(() => {
-    members = [("Ann", since_2024), ("Bob", since_2024)]
-    expect family_lines(members, [("Ann", "10000"), ("Bob", "10000")])[..2] == [
-      "Family deductible: not met, but the ceiling is (1,000.00 of 1,200.00 paid)",
-      "Family ceiling: met (4,000.00 of 4,000.00 paid)",
-    ]
-
-    expect family_lines(members, [("Ann", "1000"), ("Bob", "1000")], "out")[2]
-      == "Family deductible: met (2,000.00 of 2,000.00 paid)"
-  })
-}
-
-test "there's no ending if nobody counts" with scenarios {
-  with_tool(() => {
-    members: List<(Str, Str)> = if each(true, false) { [("Cal", left_last_year)] } else { [] }
-    expect family_lines(members, [])[..2] == [
-      "Family deductible: 1,200.00 left (0.00 of 1,200.00 paid)",
-      "Family ceiling: 4,000.00 left (0.00 of 4,000.00 paid)",
-    ]
-  })
-}
 
 test "claims lists every claim's shares" with scenarios {
   expected = """
@@ -489,23 +386,6 @@ test "a member can meet their ceiling without their deductible being called met"
       "Member Deductible paid Left Total paid Left to ceiling office visits left",
       "Ann 0.00 100.00 1,900.00 100.00 2",
     ]
-  })
-}
-
-// The deductible's line once Ann has met just her ceiling, and Bob has made this claim.
-fn line_with_bob(service: Str, amount: Int) -> Text {
-  write_visits(["Ann", "Bob"], [("Ann", "drug", 9000), ("Bob", service, amount)])
-  printed_by("status plan home")[7]
-}
-
-test "no member can be charged the deductible once each has met it or their ceiling"
-    with scenarios {
-  with_services(() => {
-    expect line_with_bob("-", 500)
-      == "Family deductible: 700.00 left (500.00 of 1,200.00 paid), but no member can be charged it"
-    expect line_with_bob("-", 499) == "Family deductible: 701.00 left (499.00 of 1,200.00 paid)"
-    expect line_with_bob("drug", 9000)
-      == "Family deductible: not met, but the ceiling is (0.00 of 1,200.00 paid)"
   })
 }
 

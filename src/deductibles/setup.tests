@@ -105,6 +105,8 @@ pub data Section {
   services: List<Text>,
 }
 
+pub fn Section.family_lines(self) -> List<Text> { [@family_deductible, @family_ceiling] }
+
 // This also checks that the section's lines come in the order of Section's fields.
 pub fn Files.section(self, network: Str = "in") -> Section {
   paragraph = @output(status_command)
