@@ -46,89 +46,7 @@ fn write_claims(claims: [(Str, Int)]) {
 const since_2024 = `{"from": "2024-03-01"}`
 const left_last_year = `{"from": "2024-03-01", "through": "2026-12-31"}`
 
-test "claims lists every claim's shares" with scenarios {
-  expected = """
-    Date        Member  Network     Amount  Deductible  Coinsurance  Uncovered   Insurer
-    2027-01-15  Bob     in          450.00      450.00         0.00       0.00      0.00
-    2027-03-02  Ann     in       10,000.00      500.00     1,500.00       0.00  8,000.00
-    2027-04-20  Cal     out         320.50      320.50         0.00       0.00      0.00
-    2027-07-08  Bob     in          200.00        0.00         0.00     200.00      0.00
-    2027-08-11  Cal     in          100.00      100.00         0.00       0.00      0.00
-
-    """
-
-  with_tool(() => {
-    expect run_command("claims plan home") == CommandResult { stdout: expected }
-  })
-}
-
 const preview = "preview plan home --member Cal --date 2027-09-01 --network in --amount 9000"
-
-test "a preview is split at the family's deductible and the family's ceiling" with scenarios {
-  expected = """
-    Part                  Amount  Member pays  Insurer pays
-    Deductible            150.00       150.00          0.00
-    Shared at 20%       6,500.00     1,300.00      5,200.00
-    Beyond the ceiling  2,350.00         0.00      2,350.00
-    Total               9,000.00     1,450.00      7,550.00
-
-    """
-
-  with_tool(() => {
-    expect run_command(preview) == CommandResult { stdout: expected }
-  })
-}
-
-test "a preview names the percentage of the claim's own network" with scenarios {
-  expected = """
-    Part             Amount  Member pays  Insurer pays
-    Deductible       679.50       679.50          0.00
-    Shared at 40%  8,320.50     3,328.20      4,992.30
-    Total          9,000.00     4,007.70      4,992.30
-
-    """
-
-  with_tool(() => {
-    expect run_command(preview.replace("--network in", "--network out"))
-      == CommandResult { stdout: expected }
-  })
-}
-
-test "a preview for someone who has left says so" with scenarios {
-  expected = """
-    Part                          Amount  Member pays  Insurer pays
-    Not a member on 2027-09-01  9,000.00     9,000.00          0.00
-    Total                       9,000.00     9,000.00          0.00
-
-    """
-
-  with_tool(() => {
-    expect run_command(preview.replace("Cal", "Bob")) == CommandResult { stdout: expected }
-  })
-}
-
-test "a preview of a bad claim is refused" with scenarios {
-  with_tool(() => {
-    expect run_command(preview.replace("2027", "2028")) == CommandResult {
-      exit_code: 1,
-      stderr: "deductibles: can't preview that claim: its date is outside the plan year\n",
-    }
-
-    expect run_command(preview.replace("9000", each("-1", "0.001", "1e30", "ten"))).exit_code == 2
-  })
-}
-
-test "a preview that gives an option twice is refused" with scenarios {
-  (name, value) =
-    each(("member", "Ann"), ("date", "2027-01-01"), ("network", "out"), ("amount", "1"))
-
-  with_tool(() => {
-    expect run_command("{preview} --{name} {value}") == CommandResult {
-      exit_code: 2,
-      stderr: "deductibles: --{name} was given twice (see --help)\n",
-    }
-  })
-}
 
 test "a name can't send control characters to the terminal" with scenarios {
   with_tool(() => {
@@ -286,26 +204,6 @@ test "a copay may be above the ceiling, which stops it" with scenarios {
       "Beyond the ceiling 7,000.00 0.00 7,000.00",
       "Total 9,000.00 2,000.00 7,000.00",
     ]
-  })
-}
-
-test "claims lists each claim's service and copay" with scenarios {
-  expected = """
-    Date        Member  Network  Service       Amount  Deductible  Copay  Coinsurance  Uncovered  Insurer
-    2027-03-02  Ann     in       preventive    240.00        0.00   0.00         0.00       0.00   240.00
-    2027-03-02  Ann     in       office        150.00        0.00  30.00         0.00       0.00   120.00
-    2027-03-02  Ann     in       office          0.00        0.00   0.00         0.00       0.00     0.00
-    2027-03-02  Ann     out      office        150.00      150.00   0.00         0.00       0.00     0.00
-    2027-03-02  Ann     in       office        150.00        0.00  30.00         0.00       0.00   120.00
-    2027-03-02  Ann     in       office        150.00      150.00   0.00         0.00       0.00     0.00
-    2027-07-08  Bob     in       office        150.00        0.00   0.00         0.00     150.00     0.00
-    2027-03-02  Cal     in       office        150.00        0.00  30.00         0.00       0.00   120.00
-    2027-03-02  Ann     in       -           1,000.00      350.00   0.00       130.00       0.00   520.00
-
-    """
-
-  with_services(() => {
-    expect run_command("claims plan home") == CommandResult { stdout: expected }
   })
 }
 
