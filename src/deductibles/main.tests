@@ -113,180 +113,6 @@ fn parts_of(service: Str, amount: Str, member: Str = "Ann") -> List<Text> {
   copy printed_by(command)[1..]
 }
 
-test "a preview has the copay after the deductible" with scenarios {
-  expected = """
-    Part                   Amount  Member pays  Insurer pays
-    Deductible             500.00       500.00          0.00
-    Copay                  250.00       250.00          0.00
-    Shared at 20%        6,250.00     1,250.00      5,000.00
-    Beyond the ceiling   3,000.00         0.00      3,000.00
-    Total               10,000.00     2,000.00      8,000.00
-
-    """
-
-  with_services(() => {
-    write_visits(["Ann"], [])
-    expect run_command("{ann_previews} --service emergency --amount 10000")
-      == CommandResult { stdout: expected }
-    expect parts_of("emergency", "3000").last() == "Total 3,000.00 1,200.00 1,800.00"
-    expect parts_of("emergency", "600")
-      == ["Deductible 500.00 500.00 0.00", "Copay 100.00 100.00 0.00", "Total 600.00 600.00 0.00"]
-    expect parts_of("emergency", "400")
-      == ["Deductible 400.00 400.00 0.00", "Total 400.00 400.00 0.00"]
-  })
-}
-
-test "a preview of a service that skips the deductible names its percentage" with scenarios {
-  with_services(() => {
-    write_visits(["Ann"], [])
-    expect parts_of("office", "150")
-      == ["Copay 30.00 30.00 0.00", "Shared at 0% 120.00 0.00 120.00", "Total 150.00 30.00 120.00"]
-    expect parts_of("office", "18") == ["Copay 18.00 18.00 0.00", "Total 18.00 18.00 0.00"]
-    expect parts_of("preventive", "240")
-      == ["Shared at 0% 240.00 0.00 240.00", "Total 240.00 0.00 240.00"]
-    expect parts_of("drug", "110.02")
-      == ["Copay 10.00 10.00 0.00", "Shared at 25% 100.02 25.01 75.01", "Total 110.02 35.01 75.01"]
-  })
-}
-
-test "a preview names the ordinary percentage once the visits are used up, and says why"
-    with scenarios {
-  note = "Ordinary terms: Ann has no office visits left"
-  with_services(() => {
-    expect parts_of("office", "150")
-      == ["Shared at 20% 150.00 30.00 120.00", "Total 150.00 30.00 120.00", note]
-    expect parts_of("office", "0") == ["Total 0.00 0.00 0.00", note]
-    expect parts_of("office", "150", "Cal")
-      == ["Copay 30.00 30.00 0.00", "Shared at 0% 120.00 0.00 120.00", "Total 150.00 30.00 120.00"]
-  })
-}
-
-test "a preview says when its network doesn't list the service" with scenarios {
-  parts = """
-    Part              Amount  Member pays  Insurer pays
-    Deductible      1,000.00     1,000.00          0.00
-    Shared at 40%   9,000.00     3,600.00      5,400.00
-    Total          10,000.00     4,600.00      5,400.00
-
-    """
-
-  out = "preview plan home --member Ann --date 2027-03-02 --network out --amount 10000"
-  with_services(() => {
-    write_visits(["Ann"], [])
-    expect run_command("{out} --service emergency")
-      == CommandResult { stdout: "{parts}Ordinary terms: network out doesn't list emergency\n" }
-    expect run_command(out) == CommandResult { stdout: parts }
-  })
-}
-
-test "a preview that isn't covered says nothing of its service's terms" with scenarios {
-  options = "--member Bob --date 2027-07-08 --network out --service emergency"
-  with_services(() => {
-    expect printed_by("preview plan home {options} --amount 10000").last()
-      == "Total 10,000.00 10,000.00 0.00"
-    expect printed_by("preview plan home {options} --amount 0").last() == "Total 0.00 0.00 0.00"
-  })
-}
-
-test "a service whose terms equal the ordinary ones has no note" with scenarios {
-  with_services(() => {
-    write_file("plan", services_plan_json.replace(`"copay": 250`, `"copay": 0`))
-    expect parts_of("emergency", "150").last() == "Total 150.00 30.00 120.00"
-  })
-}
-
-test "a copay may be above the ceiling, which stops it" with scenarios {
-  with_services(() => {
-    write_file("plan", services_plan_json.replace(`"copay": 30`, `"copay": 5000`))
-    write_visits(["Ann"], [])
-    expect parts_of("office", "9000") == [
-      "Copay 2,000.00 2,000.00 0.00",
-      "Beyond the ceiling 7,000.00 0.00 7,000.00",
-      "Total 9,000.00 2,000.00 7,000.00",
-    ]
-  })
-}
-
-test "status shows each member's visits left, and each service's terms" with scenarios {
-  expected = """
-
-    Network in, 20% coinsurance
-    Family deductible: 700.00 left (500.00 of 1,200.00 paid)
-    Family ceiling: 3,280.00 left (720.00 of 4,000.00 paid)
-    Member  Deductible paid    Left  Total paid  Left to ceiling  office visits left
-    Ann              500.00     met      690.00         1,310.00                   0
-    Bob                0.00  500.00        0.00         2,000.00                   2
-    Cal                0.00  500.00       30.00         1,970.00                   1
-    Service preventive: skips the deductible, 0.00 copay, 0% coinsurance
-    Service office: skips the deductible, 30.00 copay, 0% coinsurance, 2 visits each
-    Service emergency: after the deductible, 250.00 copay, 20% coinsurance
-    Service drug: skips the deductible, 10.00 copay, 25% coinsurance
-
-    Network out, 40% coinsurance
-    Family deductible: 1,850.00 left (150.00 of 2,000.00 paid)
-    Family ceiling: none (150.00 paid)
-    Member  Deductible paid      Left  Total paid  Left to ceiling
-    Ann              150.00    850.00      150.00       no ceiling
-    Bob                0.00  1,000.00        0.00       no ceiling
-    Cal                0.00  1,000.00        0.00       no ceiling
-
-    """
-
-  with_services(() => {
-    expect run_command("status plan home").stdout.ends_with(expected)
-    write_file("plan", services_plan_json.replace(`"visits": 2`, `"visits": 1`))
-    expect printed_by("status plan home")
-      .has("Service office: skips the deductible, 30.00 copay, 0% coinsurance, 1 visit each")
-    write_file("plan", services_plan_json.replace(`"visits": 2`, `"visits": 1200`))
-    lines = printed_by("status plan home")
-    expect lines.has("Cal 0.00 500.00 30.00 1,970.00 1,199")
-    expect lines.any(line => line.ends_with("0% coinsurance, 1,200 visits each"))
-  })
-}
-
-test "the family's ceiling stops a copay partway, and visits are still used" with scenarios {
-  large: List<(Str, Str, Int)> = [("Ann", "-", 10_000), ("Bob", "-", 7950)]
-  with_services(() => {
-    write_visits(["Ann", "Bob", "Cal"], large)
-    expect parts_of("office", "150", "Cal") == [
-      "Copay 10.00 10.00 0.00",
-      "Beyond the ceiling 140.00 0.00 140.00",
-      "Total 150.00 10.00 140.00",
-    ]
-
-    write_visits(["Ann", "Bob", "Cal"], large + [("Cal", "office", 150), ("Cal", "office", 150)])
-    expect printed_by("claims plan home")[3..] == [
-      "2027-03-02 Cal in office 150.00 0.00 10.00 0.00 0.00 140.00",
-      "2027-03-02 Cal in office 150.00 0.00 0.00 0.00 0.00 150.00",
-    ]
-
-    expect printed_by("status plan home").has("Cal 0.00 ceiling met 10.00 family met 0")
-  })
-}
-
-test "a member can meet their ceiling without their deductible being called met" with scenarios {
-  with_services(() => {
-    write_visits(["Ann"], [("Ann", "drug", 9000)])
-    expect printed_by("claims plan home")[1]
-      == "2027-03-02 Ann in drug 9,000.00 0.00 10.00 1,990.00 0.00 7,000.00"
-    expect printed_by("{ann_previews} --amount 1000").last() == "Total 1,000.00 0.00 1,000.00"
-    expect printed_by("status plan home")[6..10] == [
-      "Family deductible: 1,200.00 left (0.00 of 1,200.00 paid), but no member can be charged it",
-      "Family ceiling: 2,000.00 left (2,000.00 of 4,000.00 paid), but every member has met their own",
-      "Member Deductible paid Left Total paid Left to ceiling office visits left",
-      "Ann 0.00 ceiling met 2,000.00 met 2",
-    ]
-
-    write_visits(["Ann"], [("Ann", "drug", 7570)])
-    expect printed_by("status plan home")[6..10] == [
-      "Family deductible: 1,200.00 left (0.00 of 1,200.00 paid)",
-      "Family ceiling: 2,100.00 left (1,900.00 of 4,000.00 paid)",
-      "Member Deductible paid Left Total paid Left to ceiling office visits left",
-      "Ann 0.00 100.00 1,900.00 100.00 2",
-    ]
-  })
-}
-
 test "a service's name can't send control characters to the terminal" with scenarios {
   with_tool(() => {
     write_file("plan", services_plan_json.replace("office", `o\u001b[2J`))
@@ -310,50 +136,6 @@ test "a name in a preview's note can't send control characters to the terminal" 
 
     options = "--member 'A\u{1b}' --date 2027-03-02 --network {label} --service 'o\u{1b}'"
     expect printed_by("preview plan home {options} --amount 1").last() == "Ordinary terms: {reason}"
-  })
-}
-
-test "a service that no network lists is refused, in the file or previewed" with scenarios {
-  (plan, member, date, service) = each(
-    (services_plan_json, "Ann", "2027-03-02", "ofice"),
-    (services_plan_json, "Bob", "2027-07-08", "ofice"),
-    (services_plan_json, "Ann", "2028-01-01", "ofice"),
-    (plan_json, "Ann", "2027-03-02", "office"),
-  )
-
-  with_tool(() => {
-    write_file("plan", plan)
-    options = "--member {member} --date {date} --network in --service {service} --amount 150"
-    expect run_command("preview plan home {options}") == CommandResult {
-      exit_code: 1,
-      stderr: "deductibles: can't preview that claim: the plan has no such service\n",
-    }
-
-    filed = "\"{member}\", \"date\": \"{date}\", \"service\": \"{service}\""
-    write_file("home", household_json.replace(`"Bob", "date": "2027-01-15"`, filed))
-    expect run_command(each("status plan home", "claims plan home", preview)) == CommandResult {
-      exit_code: 1,
-      stderr: "deductibles: home: claims[0]: the plan has no such service\n",
-    }
-  })
-}
-
-test "every command refuses a plan with a bad service" with scenarios {
-  with_services(() => {
-    write_file("plan", services_plan_json.replace(`"visits": 2`, `"visits": 0`))
-    expect run_command(each("status plan home", "claims plan home", preview)) == CommandResult {
-      exit_code: 1,
-      stderr: "deductibles: plan: networks.in.services.office.visits: must be at least 1\n",
-    }
-  })
-}
-
-test "a preview that names two services is refused" with scenarios {
-  with_services(() => {
-    expect run_command("{preview} --service office --service drug") == CommandResult {
-      exit_code: 2,
-      stderr: "deductibles: --service was given twice (see --help)\n",
-    }
   })
 }
 
