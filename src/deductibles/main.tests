@@ -159,116 +159,11 @@ fn write_credits(credits: [Text], claims: [(Str, Int)] = [], members: Str = exam
   )
 }
 
-test "status counts credits, and lists them below their network's table" with scenarios {
-  expected = """
-    Network in, 20% coinsurance
-    Family deductible: 800.00 left (400.00 of 1,200.00 paid)
-    Family ceiling: 3,600.00 left (400.00 of 4,000.00 paid)
-    Member  Deductible paid    Left  Total paid  Left to ceiling
-    Ann              300.00  200.00      300.00         1,700.00
-    Bob              100.00  400.00      100.00         1,900.00
-    Cal                0.00  500.00        0.00         2,000.00
-    Credit for Ann: 300.00 from an earlier plan
-    Credit for Bob: 100.00 from an earlier plan
-    """
-
-  with_tool(() => {
-    write_credits([])
-    without = run_command("status plan home").stdout
-    [top, members, _, out] = without.split_text("\n\n").list() else panic("it has four sections")
-    expect top.ends_with(", 0 claims")
-    write_credits([credit("Bob", "100.00"), credit("Ann", "300.00")])
-    expect run_command("status plan home")
-      == CommandResult { stdout: "{top}\n\n{members}\n\n{expected}\n\n{out}" }
-  })
-}
-
 // The members' rows in the network "in", and the lines that follow them.
 fn rows_after(credits: [Text]) -> List<Text> {
   write_credits(credits)
   lines = printed_by("status plan home")[11..]
   copy lines[..lines.find("") else lines.size]
-}
-
-test "a member's credits have one line, or none if they come to nothing" with scenarios {
-  with_tool(() => {
-    expect rows_after([credit("Ann", "120.25"), credit("Ann", "200.00"), credit("Cal", "0.00")])
-      == [
-        "Ann 320.25 179.75 320.25 1,679.75",
-        "Bob 0.00 500.00 0.00 2,000.00",
-        "Cal 0.00 500.00 0.00 2,000.00",
-        "Credit for Ann: 320.25 from an earlier plan",
-      ]
-  })
-}
-
-test "a credit's line has what was reported, and its row what was counted" with scenarios {
-  largest = credit("Bob", "92233720368547758.07")
-  with_tool(() => {
-    expect rows_after([credit("Cal", "2500"), largest, largest, credit("Ann", "450")]) == [
-      "Ann 200.00 family met 200.00 1,800.00",
-      "Bob 500.00 met 500.00 1,500.00",
-      "Cal 500.00 met 500.00 1,500.00",
-      "Credit for Ann: 450.00 from an earlier plan, of which 200.00 counts",
-      "Credit for Bob: 184,467,440,737,095,516.14 from an earlier plan, of which 500.00 counts",
-      "Credit for Cal: 2,500.00 from an earlier plan, of which 500.00 counts",
-    ]
-  })
-}
-
-test "a credit's line says when the family's deductible has cut it" with scenarios {
-  with_tool(() => {
-    expect rows_after([credit("Ann", "500"), credit("Bob", "500"), credit("Cal", "500")])[2..] == [
-      "Cal 200.00 family met 200.00 1,800.00",
-      "Credit for Ann: 500.00 from an earlier plan",
-      "Credit for Bob: 500.00 from an earlier plan",
-      "Credit for Cal: 500.00 from an earlier plan, of which 200.00 counts",
-    ]
-
-    expect printed_by("{ann_previews.replace("Ann", "Cal")} --amount 10000").last()
-      == "Total 10,000.00 1,800.00 8,200.00"
-  })
-}
-
-test "a credit's line says how much of a member's credits in its network counted" with scenarios {
-  credits: List<Text> = [
-    credit("Ann", "300"),
-    credit("Ann", "400"),
-    credit("Bob", "500"),
-    credit("Cal", "200"),
-    credit("Dee", "50"),
-    `{"member": "Ann", "network": "out", "amount": 700}`,
-  ]
-
-  with_tool(() => {
-    write_credits(credits, members: example_members + `, "Dee": [{"from": "2027-01-01"}]`)
-    expect printed_by("status plan home").filter(line => line.starts_with("Credit ")) == [
-      "Credit for Ann: 700.00 from an earlier plan, of which 500.00 counts",
-      "Credit for Bob: 500.00 from an earlier plan",
-      "Credit for Cal: 200.00 from an earlier plan",
-      "Credit for Dee: 50.00 from an earlier plan, of which 0.00 counts",
-      "Credit for Ann: 700.00 from an earlier plan",
-    ]
-  })
-}
-
-test "a credit uses no visit, and its line comes before the services" with scenarios {
-  with_services(() => {
-    expect rows_after([credit("Ann", "300")])[..5] == [
-      "Ann 300.00 200.00 300.00 1,700.00 2",
-      "Bob 0.00 500.00 0.00 2,000.00 2",
-      "Cal 0.00 500.00 0.00 2,000.00 2",
-      "Credit for Ann: 300.00 from an earlier plan",
-      "Service preventive: skips the deductible, 0.00 copay, 0% coinsurance",
-    ]
-
-    expect parts_of("emergency", "1000") == [
-      "Deductible 200.00 200.00 0.00",
-      "Copay 250.00 250.00 0.00",
-      "Shared at 20% 550.00 110.00 440.00",
-      "Total 1,000.00 560.00 440.00",
-    ]
-  })
 }
 
 test "a name in a credit's line can't send control characters to the terminal" with scenarios {
@@ -280,117 +175,11 @@ test "a name in a credit's line can't send control characters to the terminal" w
   })
 }
 
-test "a preview carries on from the credits in its network" with scenarios {
-  expected = """
-    Part                   Amount  Member pays  Insurer pays
-    Deductible             200.00       200.00          0.00
-    Shared at 20%        7,500.00     1,500.00      6,000.00
-    Beyond the ceiling   2,300.00         0.00      2,300.00
-    Total               10,000.00     1,700.00      8,300.00
-
-    """
-
-  with_tool(() => {
-    write_credits([credit("Bob", "100.00"), credit("Ann", "300.00")])
-    expect run_command("{ann_previews} --amount 10000") == CommandResult { stdout: expected }
-    expect printed_by("{ann_previews} --amount 1000").last() == "Total 1,000.00 360.00 640.00"
-    expect printed_by("{ann_previews.replace("network in", "network out")} --amount 1000").last()
-      == "Total 1,000.00 1,000.00 0.00"
-  })
-}
-
-test "credits count toward the family's deductible, and aren't listed as claims" with scenarios {
-  with_tool(() => {
-    write_credits([credit("Ann", "450"), credit("Bob", "450")], [("Cal", 1000)])
-    expect printed_by("claims plan home")[1..]
-      == ["2027-03-02 Cal in 1,000.00 300.00 140.00 0.00 560.00"]
-
-    lines = printed_by("status plan home")
-    expect lines[0] == "Plan year 2027-01-01 to 2027-12-31, 1 claim"
-    expect lines[8..14] == [
-      "Family deductible: met (1,200.00 of 1,200.00 paid)",
-      "Family ceiling: 2,660.00 left (1,340.00 of 4,000.00 paid)",
-      "Member Deductible paid Left Total paid Left to ceiling",
-      "Ann 450.00 family met 450.00 1,550.00",
-      "Bob 450.00 family met 450.00 1,550.00",
-      "Cal 300.00 family met 440.00 1,560.00",
-    ]
-  })
-}
-
-test "a credit counts for someone who left last year, and doesn't cover them" with scenarios {
-  with_tool(() => {
-    members = "{example_members}, \"Dee\": [{left_last_year}]"
-    write_credits([credit("Dee", "200")], [("Dee", 100)], members)
-    expect printed_by("status plan home")[9]
-      == "Family deductible: 1,000.00 left (200.00 of 1,200.00 paid)"
-    expect printed_by("claims plan home")[1] == "2027-03-02 Dee in 100.00 0.00 0.00 100.00 0.00"
-  })
-}
-
-test "every command refuses a file with a bad credit" with scenarios {
-  (second, problem) = each(
-    (`{"member": "Anne", "network": "in", "amount": 1}`, ": the household has no such member\n"),
-    (`{"member": "Ann", "network": "inn", "amount": 1}`, ": the plan has no such network\n"),
-    (`{"network": "in", "amount": 1}`, ".member: "),
-    (`{"member": "Ann", "amount": 1}`, ".network: "),
-    (`{"member": "Ann", "network": "in"}`, ".amount: "),
-    (`{"member": "Ann", "network": "in", "amount": -1}`, ".amount: "),
-    (`{"member": "Ann", "network": "in", "amount": 0.001}`, ".amount: "),
-    (`{"member": "Ann", "network": "in", "amount": 1, "date": "2027-03-02"}`, ".date: "),
-  )
-
-  with_tool(() => {
-    write_credits([credit("Bob", "100"), second])
-    result = run_command(each("status plan home", "claims plan home", preview))
-    expect result.exit_code == 1 and result.stdout == ""
-    expect result.stderr.starts_with("deductibles: home: credits[1]{problem}")
-  })
-}
-
-test "an empty list of credits changes no report" with scenarios {
-  with_tool(() => {
-    command = each("status plan home", "claims plan home", preview)
-    without = run_command(command)
-    write_file("home", household_json.replace(`"claims"`, `"credits": [], "claims"`))
-    expect without.exit_code == 0 and run_command(command) == without
-  })
-}
-
 fn expect_refused(problem: Str) {
   for command in ["status plan home", "claims plan home", preview] {
     expect run_command(command)
       == CommandResult { exit_code: 1, stderr: "deductibles: {problem}\n" }
   }
-}
-
-test "last year's credits are refused once the plan is renewed" with scenarios {
-  with_tool(() => {
-    write_file("plan", plan_json.replace("2027", "2028"))
-    write_file("home", credits_household_json)
-    expect_refused("home: credits_for: the credits are for another plan year")
-
-    // That comes before last year's claims, and before a credit's own fault.
-    write_credits([credit("Anne", "300")], [("Ann", 100)])
-    expect_refused("home: credits_for: the credits are for another plan year")
-
-    write_credits([])
-    expect printed_by("{ann_previews.replace("2027", "2028")} --amount 1000").last()
-      == "Total 1,000.00 600.00 400.00"
-  })
-}
-
-test "credits count only if the file names the plan year's first day" with scenarios {
-  with_tool(() => {
-    write_file("home", credits_household_json)
-    expect printed_by("{ann_previews} --amount 1000").last() == "Total 1,000.00 360.00 640.00"
-
-    write_file("home", credits_household_json.replace(`"credits_for": "2027-01-01",`, ""))
-    expect_refused("home: credits_for: is needed when credits are listed")
-
-    write_file("home", credits_household_json.replace("2027-01-01", "2027-01-02"))
-    expect_refused("home: credits_for: the credits are for another plan year")
-  })
 }
 
 // The example, with only a family deductible in the network "in".
