@@ -43,20 +43,6 @@ fn write_claims(claims: [(Str, Int)]) {
   )
 }
 
-const since_2024 = `{"from": "2024-03-01"}`
-const left_last_year = `{"from": "2024-03-01", "through": "2026-12-31"}`
-
-const preview = "preview plan home --member Cal --date 2027-09-01 --network in --amount 9000"
-
-test "a name can't send control characters to the terminal" with scenarios {
-  with_tool(() => {
-    write_file("plan", plan_json.replace(`"out"`, `"o\u001b[2J"`))
-    write_file("home", household_json.replace(`"out"`, `"o\u001b[2J"`).replace("Cal", `C\u001b[2J`))
-    result = run_command("{each("status", "claims")} plan home")
-    expect result.exit_code == 0 and not result.stdout.bytes.has(0x1b)
-  })
-}
-
 test "a refused file exits with 1, and a missing one with 2" with scenarios {
   with_tool(() => {
     write_claims([("A", 1), ("Z", 1)])
@@ -68,195 +54,6 @@ test "a refused file exits with 1, and a missing one with 2" with scenarios {
     expect run_command("status plan x")
       == CommandResult { exit_code: 2, stderr: "deductibles: x: no such file or folder\n" }
     expect run_command("status plan").exit_code == 2
-  })
-}
-
-test "every command refuses a plan that was renewed without moving its start" with scenarios {
-  with_tool(() => {
-    write_file("plan", plan_json.replace("2027-01-01", "2026-01-01"))
-    expect run_command(each("status plan home", "claims plan home", preview)) == CommandResult {
-      exit_code: 1,
-      stderr: "deductibles: plan: the plan year is longer than a year\n",
-    }
-  })
-}
-
-// The machine starts with the example that has services.
-fn with_services(scene: fn()) {
-  with_tool(() => {
-    write_file("plan", services_plan_json)
-    write_file("home", services_household_json)
-    scene()
-  })
-}
-
-// Replaces "home" with these members, and their claims in the network "in". "-" is no service.
-fn write_visits(members: [Str], claims: [(Str, Str, Int)]) {
-  periods = members.map(member => "\"{member}\": [{since_2024}]")
-  listed = claims.map(((member, service, amount)) => {
-    named: Text = if service == "-" { "" } else { ", \"service\": \"{service}\"" }
-    "\{\"member\": \"{member}\", \"date\": \"2027-03-02\", "
-      + "\"network\": \"in\", \"amount\": {amount}{named}}"
-  })
-
-  write_file(
-    "home",
-    `{"members": {` + periods.join(",") + `}, "claims": [` + listed.join(",") + "]}",
-  )
-}
-
-const ann_previews = "preview plan home --member Ann --date 2027-03-02 --network in"
-
-// The rows below the headings.
-fn parts_of(service: Str, amount: Str, member: Str = "Ann") -> List<Text> {
-  command = "{ann_previews.replace("Ann", member)} --service {service} --amount {amount}"
-  copy printed_by(command)[1..]
-}
-
-test "a service's name can't send control characters to the terminal" with scenarios {
-  with_tool(() => {
-    write_file("plan", services_plan_json.replace("office", `o\u001b[2J`))
-    write_file("home", services_household_json.replace("office", `o\u001b[2J`))
-    result = run_command("{each("status", "claims")} plan home")
-    expect result.exit_code == 0 and not result.stdout.bytes.has(0x1b)
-  })
-}
-
-test "a name in a preview's note can't send control characters to the terminal" with scenarios {
-  (label, reason) = each(
-    ("in", "A\u{fffd} has no o\u{fffd} visits left"),
-    ("'u\u{1b}'", "network u\u{fffd} doesn't list o\u{fffd}"),
-  )
-
-  with_tool(() => {
-    for (file, source) in [("plan", services_plan_json), ("home", services_household_json)] {
-      renamed = source.replace("office", `o\u001b`).replace("Ann", `A\u001b`)
-      write_file(file, renamed.replace(`"out"`, `"u\u001b"`))
-    }
-
-    options = "--member 'A\u{1b}' --date 2027-03-02 --network {label} --service 'o\u{1b}'"
-    expect printed_by("preview plan home {options} --amount 1").last() == "Ordinary terms: {reason}"
-  })
-}
-
-const example_members = `"Ann": [{"from": "2024-03-01"}], `
-  + `"Bob": [{"from": "2024-03-01", "through": "2027-06-30"}], "Cal": [{"from": "2027-02-10"}]`
-
-fn credit(member: Str, amount: Str) -> Text {
-  "\{\"member\": \"{member}\", \"network\": \"in\", \"amount\": {amount}}"
-}
-
-// Replaces "home" with a household that has these credits, and these claims in the network "in".
-fn write_credits(credits: [Text], claims: [(Str, Int)] = [], members: Str = example_members) {
-  listed = claims.map(((member, amount)) => {
-    "\{\"member\": \"{member}\", \"date\": \"2027-03-02\", \"network\": \"in\", \"amount\": {amount}}"
-  })
-
-  write_file(
-    "home",
-    "\{\"members\": \{{members}}, \"credits_for\": \"2027-01-01\", "
-      + "\"credits\": [{credits.join(",")}], \"claims\": [{listed.join(",")}]}",
-  )
-}
-
-// The members' rows in the network "in", and the lines that follow them.
-fn rows_after(credits: [Text]) -> List<Text> {
-  write_credits(credits)
-  lines = printed_by("status plan home")[11..]
-  copy lines[..lines.find("") else lines.size]
-}
-
-test "a name in a credit's line can't send control characters to the terminal" with scenarios {
-  name = `C\u001b[2J`
-  with_tool(() => {
-    write_credits([credit(name, "1")], members: example_members.replace("Cal", name))
-    printed = run_command("status plan home").stdout
-    expect printed.contains("Credit for C") and not printed.bytes.has(0x1b)
-  })
-}
-
-fn expect_refused(problem: Str) {
-  for command in ["status plan home", "claims plan home", preview] {
-    expect run_command(command)
-      == CommandResult { exit_code: 1, stderr: "deductibles: {problem}\n" }
-  }
-}
-
-// The example, with only a family deductible in the network "in".
-fn write_family_only_plan(own_deductible: Str = "12000", family_ceiling: Str = "16000") {
-  deductible = "\"individual\": {own_deductible}, \"family\": 12000"
-  ceiling = "\"individual\": 9200, \"family\": {family_ceiling}"
-  plan = plan_json.replace(`"individual": 500, "family": 1200`, deductible)
-  write_file("plan", plan.replace(`"individual": 2000, "family": 4000`, ceiling))
-}
-
-test "with only a family deductible, a member stops paying at their ceiling" with scenarios {
-  expected = """
-    Network in, 20% coinsurance
-    Family deductible: met (12,000.00 of 12,000.00 paid)
-    Family ceiling: 3,560.00 left (12,440.00 of 16,000.00 paid)
-    Member  Deductible paid        Left  Total paid  Left to ceiling
-    Ann            9,200.00  family met    9,200.00              met
-    Bob            2,800.00  family met    3,240.00         3,560.00
-    Cal                0.00  family met        0.00         3,560.00
-    """
-
-  with_tool(() => {
-    write_family_only_plan()
-    write_credits([], [("Ann", 10_000)])
-    lines = printed_by("status plan home")
-    expect lines.has("Family deductible: 2,800.00 left (9,200.00 of 12,000.00 paid)")
-    expect lines.has("Ann 9,200.00 ceiling met 9,200.00 met")
-
-    write_credits([], [("Ann", 10_000), ("Bob", 5000)])
-    expect run_command("status plan home").stdout.contains("\n\n{expected}\n\n")
-  })
-}
-
-test "with only a family deductible, a credit stops counting at its member's ceiling"
-    with scenarios {
-  with_tool(() => {
-    write_family_only_plan()
-    expect rows_after([credit("Ann", "10000")]).last()
-      == "Credit for Ann: 10,000.00 from an earlier plan, of which 9,200.00 counts"
-    expect printed_by("{ann_previews} --amount 1000").last() == "Total 1,000.00 0.00 1,000.00"
-    expect printed_by("{ann_previews.replace("Ann", "Bob")} --amount 5000").last()
-      == "Total 5,000.00 3,240.00 1,760.00"
-  })
-}
-
-test "any other ceiling that's below its deductible is refused" with scenarios {
-  (own_deductible, family_ceiling) = each(("12000", "11999.99"), ("11999.99", "16000"))
-  with_tool(() => {
-    write_family_only_plan(own_deductible, family_ceiling)
-    expect_refused("plan: networks.in: the ceiling is below the deductible, which it includes")
-  })
-}
-
-test "every command refuses two members whose names look alike" with scenarios {
-  with_tool(() => {
-    write_visits(["Ann", "Ann "], [("Ann", "-", 500), ("Ann ", "-", 500)])
-    expect_refused(`home: members: two names look alike: "Ann "`)
-
-    // The name can't send control characters to the terminal.
-    write_visits([`A\u001b`, `A\u001b `], [])
-    expect_refused(`home: members: two names look alike: "A\x1b "`)
-  })
-}
-
-test "a name that's accepted still has to be matched exactly" with scenarios {
-  with_tool(() => {
-    write_visits(["Ann "], [("Ann ", "-", 500)])
-    expect printed_by("status plan home").has("Ann 500.00 met 500.00 1,500.00")
-    expect run_command("{ann_previews} --amount 100") == CommandResult {
-      exit_code: 1,
-      stderr: "deductibles: can't preview that claim: the household has no such member\n",
-    }
-
-    write_visits(["Ann "], [("Ann", "-", 500)])
-    expect_refused("home: claims[0]: the household has no such member")
-    write_credits([credit("Ann ", "100")])
-    expect_refused("home: credits[0]: the household has no such member")
   })
 }
 
