@@ -101,6 +101,15 @@ test "what remains is reported only for a known member and network" {
   expect home.family_remaining("inn") fails :unknown_network
 }
 
+test "a caller's names may look alike, and only the household's calls check a name" {
+  var members = Map<Text, List<Membership>>()
+  for name in ["Ann", "Ann "] { members[name] = [Membership { from: day("2024-03-01") }] }
+  home = Household.new(family_plan(), members)
+  expect home.remaining_for(each("Ann", "Ann "), "in").deductible == 500
+  expect home.remaining_for("Anne", "in") fails :unknown_member
+  expect home.networks["in"].remaining_for("Anne").deductible == 500
+}
+
 test "a refused claim changes nothing" {
   var home = family()
   expect home.post(bill("Ann", "2027-03-01", 1)) fails :unknown_member

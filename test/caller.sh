@@ -1,5 +1,5 @@
 #!/bin/sh
-# Adds the library to a new project, as README.md says to, and runs the demo there.
+# Adds the library to a new project, as README.md says to, and runs the examples there.
 set -eu
 library=$PWD
 scratch=$(mktemp -d)
@@ -25,3 +25,11 @@ stet run > printed 2> err || code=$?
 [ "$code" = 101 ]
 [ ! -s printed ]
 grep -qF "The value doesn't meet its type's \`where\` clause." err
+
+# One who reads a bad claim as JSON gets a failure instead.
+sed 's|^import deductibles|import benefits/deductibles|' "$library/example/read_claims.stet" > src/main.stet
+stet run > printed
+diff - printed <<END
+Ann claims 1.00.
+claims[0].amount: can't be negative
+END

@@ -1,6 +1,8 @@
 // What `claims` prints, and which columns it has.
 import server/scenarios
-import ./setup { Files, claims_command, services_home, services_plan }
+import ./setup {
+  Files, bill, claims_command, example_plan, household, services_home, services_plan,
+}
 
 with scenarios
 
@@ -34,4 +36,20 @@ test "claims lists each claim's service and copay" {
     """
 
   expect Files { plan: services_plan, home: services_home }.output(claims_command) == expected
+}
+
+test "claims has the service and the copay if any network lists a service, even with no claims" {
+  expected = """
+    Date        Member  Network  Service    Amount  Deductible  Copay  Coinsurance  Uncovered  Insurer
+    2027-03-02  Ann     out      lab      1,215.00    1,000.00  15.00       100.00       0.00   100.00
+    2027-03-02  Bob     in       lab        600.00      500.00   0.00        20.00       0.00    80.00
+
+    """
+
+  lab = `"lab": {"skips_deductible": false, "copay": 15, "coinsurance_percent": 50}`
+  plan = example_plan.replace(`_percent": 40`, `_percent": 40, "services": {` + lab + "}")
+  claims = [bill("Ann", "1215.00", "lab", "out"), bill("Bob", "600.00", "lab")]
+  expect Files { plan, home: household(claims: claims) }.output(claims_command) == expected
+  expect Files { plan, home: household() }.output(claims_command)
+    == "Date  Member  Network  Service  Amount  Deductible  Copay  Coinsurance  Uncovered  Insurer\n"
 }

@@ -171,6 +171,16 @@ test "a credit's line says how much of a member's credits in its network counted
   expect files.section("out").credits == ["Credit for Ann: 700.00 from an earlier plan"]
 }
 
+test "a credit's line has its cents" {
+  files = Files {
+    home: household(credits: [credit("Ann", "0.05"), credit("Bob", "1000.05", "out")]),
+  }
+
+  expect files.section("in").credits == ["Credit for Ann: 0.05 from an earlier plan"]
+  expect files.section("out").credits
+    == ["Credit for Bob: 1,000.05 from an earlier plan, of which 1,000.00 counts"]
+}
+
 // Refusals.
 
 test "every command refuses a file with a bad credit" {
@@ -216,4 +226,15 @@ test "credits count only if the file names the plan year's first day" {
 
   a_day_late = Files { home: credits_home.replace("2027-01-01", "2027-01-02") }
   a_day_late.expect_refused("home: credits_for: the credits are for another plan year")
+}
+
+test "the credits of a plan year that starts in July are for its first day" {
+  plan = example_plan.replace("2027-01-01", "2027-07-01").replace("2027-12-31", "2028-06-30")
+  credits = [credit("Ann", "300.00")]
+  july = Files { plan, home: household(credits: credits, credits_for: "2027-07-01") }
+  expect july.rows(preview_of("Ann", "1000.00", date: "2028-02-29")).last()
+    == "Total 1,000.00 360.00 640.00"
+
+  january = Files { plan, home: household(credits: credits, credits_for: "2027-01-01") }
+  january.expect_refused("home: credits_for: the credits are for another plan year")
 }

@@ -1,6 +1,6 @@
 // Which plans the command accepts, and how one with only a family deductible is charged.
 import server/scenarios
-import ./setup { Files, bill, credit, example_plan, household, preview_of, status_command }
+import ./setup { Files, bill, credit, example_plan, household, member, preview_of, status_command }
 
 with scenarios
 
@@ -45,6 +45,33 @@ test "with only a family deductible, a credit stops counting at its member's cei
     == ["Credit for Ann: 10,000.00 from an earlier plan, of which 9,200.00 counts"]
   expect files.rows(preview_of("Ann", "1000")).last() == "Total 1,000.00 0.00 1,000.00"
   expect files.rows(preview_of("Bob", "5000")).last() == "Total 5,000.00 3,240.00 1,760.00"
+}
+
+test "with only a family deductible, a credit and a claim together stop at the ceiling" {
+  expected = """
+    Family deductible: 2,800.00 left (9,200.00 of 12,000.00 paid), but no member can be charged it
+    Family ceiling: 6,800.00 left (9,200.00 of 16,000.00 paid), but every member has met their own
+    Member  Deductible paid         Left  Total paid  Left to ceiling
+    Ann            9,200.00  ceiling met    9,200.00              met
+    Credit for Ann: 9,000.00 from an earlier plan
+    """
+
+  plan = family_only_plan()
+  members = [member("Ann")]
+  credits = [credit("Ann", "9000.00")]
+  before = Files { plan, home: household(members, credits: credits) }
+  expect before.rows(preview_of("Ann", "1000.00")) == [
+    "Deductible 200.00 200.00 0.00",
+    "Beyond the ceiling 800.00 0.00 800.00",
+    "Total 1,000.00 200.00 800.00",
+  ]
+
+  after = Files {
+    plan,
+    home: household(members, credits: credits, claims: [bill("Ann", "1000.00")]),
+  }
+
+  expect after.output(status_command).contains("\n{expected}\n\n")
 }
 
 test "any other ceiling that's below its deductible is refused" {

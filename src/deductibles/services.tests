@@ -146,6 +146,22 @@ test "status shows each member's visits left, and each service's terms" {
   expect many.services.any(line => line.ends_with("0% coinsurance, 1,200 visits each"))
 }
 
+test "each service that has visits has a column of its own, in the plan's order" {
+  expected = """
+    Member  Deductible paid    Left  Total paid  Left to ceiling  office visits left  drug visits left
+    Ann                0.00  500.00       35.00         1,965.00                   2                11
+    Bob                0.00  500.00        0.00         2,000.00                   2                12
+    Cal                0.00  500.00       30.00         1,970.00                   1                12
+    """
+
+  files = Files {
+    plan: services_plan.replace(`_percent": 25`, `_percent": 25, "visits": 12`),
+    home: household(claims: [bill("Ann", "110.00", "drug"), bill("Cal", "150.00", "office")]),
+  }
+
+  expect files.output(status_command).contains("\n{expected}\n")
+}
+
 // A preview's note.
 
 test "a preview names the ordinary percentage once the visits are used up, and says why" {
