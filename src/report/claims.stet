@@ -2,11 +2,44 @@
 
 part of report
 
+// The columns, from left to right. One that needs services is shown only if some network lists one.
+table Column  | heading: Str  | alignment: unicode.Align | needs_services: Bool {
+  date        | "Date"        | :left                    | false
+  member      | "Member"      | :left                    | false
+  network     | "Network"     | :left                    | false
+  service     | "Service"     | :left                    | true
+  amount      | "Amount"      | :right                   | false
+  deductible  | "Deductible"  | :right                   | false
+  copay       | "Copay"       | :right                   | true
+  coinsurance | "Coinsurance" | :right                   | false
+  uncovered   | "Uncovered"   | :right                   | false
+  insurer     | "Insurer"     | :right                   | false
+}
+
+fn Column.cell(self, entry: Entry) -> Text {
+  match self {
+    :date => "{entry.filed.date}"
+    :member => entry.filed.member
+    :network => entry.filed.network
+    :service => entry.filed.service else "-"
+    :amount => money(entry.filed.amount)
+    :deductible => money(entry.split.deductible)
+    :copay => money(entry.split.copay)
+    :coinsurance => money(entry.split.coinsurance)
+    :uncovered => money(entry.split.uncovered)
+    :insurer => money(entry.split.insurer_pays)
+  }
+}
+
+const plain_columns: List<Column> = Column.all.filter(column => not column.needs_services)
+
+fn shown_columns(has_services: Bool) -> [Column] {
+  if has_services { Column.all } else { plain_columns }
+}
+
 // Lists each claim with its shares, in the order that they were counted.
 pub fn claims(home: Household) -> Text {
-  var alignments = List<unicode.Align>()
-  alignments.grow_by(if lists_services(home) { 4 } else { 3 }, :left)
-  alignments.grow_by(if lists_services(home) { 6 } else { 5 }, :right)
+  alignments = shown_columns(lists_services(home)).map(column => column.alignment)
   unicode.format_table(claim_rows(home), alignments)
 }
 
@@ -23,17 +56,13 @@ fn claim_rows(home: Household) -> List<List<Text>> {
   }
 
   has_services = lists_services(home)
-  var headings: List<Text> = [
-    "Date", "Member", "Network", "Amount", "Deductible", "Coinsurance", "Uncovered", "Insurer",
-  ]
-
-  if has_services { add_service_cells(edit headings, "Service", "Copay") }
-  var rows: List<List<Text>> = [headings]
+  var rows: List<List<Text>> = [shown_columns(has_services).map(column => Text(column.heading))]
   for entry in home.entries { rows.push(claim_row(entry, has_services)) }
   rows
 }
 
 fn claim_row(entry: Entry, has_services: Bool) -> List<Text> {
+  // This spells the row out, so that a slip in Column can't change the claim too.
   claim if has_services {
     result == [
       "{entry.filed.date}",
@@ -60,30 +89,5 @@ fn claim_row(entry: Entry, has_services: Bool) -> List<Text> {
     ]
   }
 
-  filed = entry.filed
-  shares = entry.split
-  var row: List<Text> = [
-    "{filed.date}",
-    filed.member,
-    filed.network,
-    money(filed.amount),
-    money(shares.deductible),
-    money(shares.coinsurance),
-    money(shares.uncovered),
-    money(shares.insurer_pays),
-  ]
-
-  if has_services {
-    add_service_cells(edit row, filed.service else "-", money(shares.copay))
-  }
-
-  row
-}
-
-// The service goes after the network, and the copay after the deductible.
-fn add_service_cells(edit row: List<Text>, take service: Text, take copay: Text) {
-  proved require row.size == 8
-
-  row.insert(3, service)
-  row.insert(6, copay)
+  shown_columns(has_services).map(column => column.cell(entry))
 }
