@@ -2,18 +2,20 @@
 
 part of report
 
+// An amount that no member can be charged isn't called met, since someone who joins would owe it.
+// Its line gets one of these endings instead.
 const all_met_ending = ", but every member has met their own"
 const unchargeable_ending = ", but no member can be charged it"
 
-// `counted` is the members who could be charged what the family has left.
-fn family_deductible(network: Counters, counted: [Text]) -> Text {
+// Here and below, `members` is those who are covered on some day of the plan year.
+fn family_deductible(network: Counters, members: [Text]) -> Text {
   spec progress =
     "({money(network.family.deductible)} of {money(network.terms.deductible.family)} paid)"
 
-  spec has_ending = counted.size > 0
-    and every member in counted { is_own_deductible_met(network, member) }
+  spec have_all_met = members.size > 0
+    and every member in members { is_own_deductible_met(network, member) }
 
-  spec is_unchargeable = counted.size > 0 and every member in counted {
+  spec is_unchargeable = members.size > 0 and every member in members {
     is_own_deductible_met(network, member) or is_own_ceiling_met(network, member)
   }
 
@@ -24,7 +26,7 @@ fn family_deductible(network: Counters, counted: [Text]) -> Text {
   } else {
     quoted = network.family_remaining().deductible
     line = "{money(quoted)} left {progress}"
-    tail = if has_ending {
+    tail = if have_all_met {
       all_met_ending
     } else if is_unchargeable {
       unchargeable_ending
@@ -36,31 +38,37 @@ fn family_deductible(network: Counters, counted: [Text]) -> Text {
   }
 
   // No other line can be mistaken for one with an ending.
-  claim if result.ends_with(all_met_ending) { has_ending }
+  claim if result.ends_with(all_met_ending) { have_all_met }
   claim if result.ends_with(unchargeable_ending) { is_unchargeable }
 
-  paid = network.family.deductible
-  limit = network.terms.deductible.family
+  paid = money(network.family.deductible)
+  limit = money(network.terms.deductible.family)
+  "{deductible_state(network)} ({paid} of {limit} paid){deductible_ending(network, members)}"
+}
+
+fn deductible_state(network: Counters) -> Text {
   left = network.family_remaining().deductible
-  state = if left == 0 and paid < limit { "not met, but the ceiling is" } else { left_or_met(left) }
+  is_ended_by_ceiling = left == 0 and network.family.deductible < network.terms.deductible.family
+  if is_ended_by_ceiling { "not met, but the ceiling is" } else { left_or_met(left) }
+}
+
+// Says why none of the members can be charged the deductible that's left, or else is empty.
+fn deductible_ending(network: Counters, members: [Text]) -> Str {
+  if network.family_remaining().deductible == 0 or members.is_empty() { return "" }
   own_limit = network.terms.deductible.individual
-  is_all_met =
-    needs_ending(left, counted, member => network.paid_by(member).deductible == own_limit)
-  ending = if is_all_met {
+  if members.all(member => network.paid_by(member).deductible == own_limit) {
     all_met_ending
-  } else if needs_ending(left, counted, member => network.remaining_for(member).deductible == 0) {
+  } else if members.all(member => network.remaining_for(member).deductible == 0) {
     unchargeable_ending
   } else {
     ""
   }
-
-  "{state} ({money(paid)} of {money(limit)} paid){ending}"
 }
 
-fn family_ceiling(network: Counters, counted: [Text]) -> Text {
+fn family_ceiling(network: Counters, members: [Text]) -> Text {
   spec total = network.family.total
-  spec has_ending = counted.size > 0
-    and every member in counted { is_own_ceiling_met(network, member) }
+  spec have_all_met = members.size > 0
+    and every member in members { is_own_ceiling_met(network, member) }
 
   claim match network.terms.ceiling {
     none => result == "none ({money(total)} paid)"
@@ -68,29 +76,30 @@ fn family_ceiling(network: Counters, counted: [Text]) -> Text {
       result == "met ({money(total)} of {money(most.family)} paid)"
     some(most) => {
       line = "{money(most.family - total)} left ({money(total)} of {money(most.family)} paid)"
-      result == if has_ending { "{line}{all_met_ending}" } else { line }
+      result == if have_all_met { "{line}{all_met_ending}" } else { line }
     }
   }
 
   // No other line can be mistaken for one with the ending.
-  claim if result.ends_with(all_met_ending) { has_ending }
+  claim if result.ends_with(all_met_ending) { have_all_met }
 
   paid = money(network.family.total)
   if network.terms.ceiling is some(limit) and network.family_remaining().ceiling is some(left) {
-    is_all_met =
-      needs_ending(left, counted, member => network.paid_by(member).total == limit.individual)
-    ending = if is_all_met { all_met_ending } else { "" }
+    ending = ceiling_ending(network, members)
     return "{left_or_met(left)} ({paid} of {money(limit.family)} paid){ending}"
   }
 
   "none ({paid} paid)"
 }
 
-fn left_or_met(left: Money) -> Text {
-  if left == 0 { "met" } else { "{money(left)} left" }
+// Says why none of the members can be charged what's left to the ceiling, or else is empty.
+fn ceiling_ending(network: Counters, members: [Text]) -> Str {
+  limit = network.terms.ceiling else return ""
+  if network.family.total == limit.family or members.is_empty() { return "" }
+  is_all_met = members.all(member => network.paid_by(member).total == limit.individual)
+  if is_all_met { all_met_ending } else { "" }
 }
 
-// An amount that no member can be charged isn't called met, since someone who joins would owe it.
-fn needs_ending(left: Money, counted: [Text], owes_none: fn(Str) -> Bool) -> Bool {
-  left > 0 and not counted.is_empty() and counted.all(member => owes_none(member))
+fn left_or_met(left: Money) -> Text {
+  if left == 0 { "met" } else { "{money(left)} left" }
 }

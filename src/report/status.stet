@@ -3,20 +3,20 @@
 part of report
 
 pub fn status(home: Household) -> Text {
-  // The family's lines go by just the members who count.
+  // The family's lines go by just the members who are covered on some day of the plan year.
   claim before family_deductible(_, members) { members == home.members_in_year() }
   claim before family_ceiling(_, members) { members == home.members_in_year() }
 
   count = home.entries.size.with_noun("claim", "claims")
   var text = "Plan year {home.from} to {home.through}, {count}\n\n"
   text.add(unicode.format_table(coverage_rows(home), []))
-  counted = home.members_in_year()
+  members_in_year = home.members_in_year()
   credited = credit_totals(home.credits)
   for label, network in home.networks {
     text.add("\nNetwork {printf.replace_control_chars(label)}, ")
     text.add("{network.terms.coinsurance_percent}% coinsurance\n")
-    text.add("Family deductible: {family_deductible(network, counted)}\n")
-    text.add("Family ceiling: {family_ceiling(network, counted)}\n")
+    text.add("Family deductible: {family_deductible(network, members_in_year)}\n")
+    text.add("Family ceiling: {family_ceiling(network, members_in_year)}\n")
     progress = member_rows(network, home.members.keys())
     var alignments: List<unicode.Align> = [:left]
     alignments.grow_to(progress[0].size, :right)
