@@ -7,6 +7,6 @@ test money {
   Money.units(Int.max_value()) => "92,233,720,368,547,758.07"
 }
 
-test "a sum of credits is written as any other amount is" (amount: Money) {
-  expect wide_money(amount.units) == money(amount)
+test "an amount is written as a Decimal writes itself, with commas" (amount: Money) {
+  expect money(amount) == amount.text().with_commas()
 }
