@@ -206,8 +206,9 @@ pub fn Counters.add(edit self, member: Str, amount: Money, service: Str? = none)
   }
 
   next = @preview(member, amount, service)
-  @by_member[member] = @paid_by(member).plus(next)
-  @family = @family.plus(next)
+  paid = Paid { deductible: next.deductible, total: next.member_pays }
+  @by_member[member] = @paid_by(member).plus(paid)
+  @family = @family.plus(paid)
   if amount > 0
       and service is some(name)
       and @visits_left(member, name) is some(left)
@@ -245,7 +246,7 @@ internal fn Counters.credit(edit self, member: Str, amount: Money) -> Money {
   claim identical(self, Counters { ..old self, family: @family, by_member: @by_member })
 
   counted = min(amount, @remaining_for(member).deductible)
-  paid = Split { member_pays: counted, insurer_pays: 0, deductible: counted }
+  paid = Paid { deductible: counted, total: counted }
   @by_member[member] = @paid_by(member).plus(paid)
   @family = @family.plus(paid)
   counted
@@ -260,9 +261,9 @@ pub spec fn Paid.is_after(self, before: Paid, counted: Split) -> Bool {
     and @total == before.total + counted.member_pays
 }
 
-fn Paid.plus(self, counted: Split) -> Paid {
-  proved require @deductible.checked_add(counted.deductible) is not none
-  proved require @total.checked_add(counted.member_pays) is not none
+fn Paid.plus(self, more: Paid) -> Paid {
+  proved require @deductible.checked_add(more.deductible) is not none
+  proved require @total.checked_add(more.total) is not none
 
-  Paid { deductible: @deductible + counted.deductible, total: @total + counted.member_pays }
+  Paid { deductible: @deductible + more.deductible, total: @total + more.total }
 }
