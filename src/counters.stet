@@ -137,10 +137,22 @@ pub spec fn is_visits_left(left: Int?, terms: Terms, name: Str, made: Int) -> Bo
   left is some(count) and count == max(visits - made, 0)
 }
 
+// Whether a claim gets the terms of the service that it names, or else why not.
+internal type Eligibility = eligible(Service) | not_listed | no_visits_left
+
+// Decides that for the member's next covered claim.
+internal fn Counters.eligibility(self, member: Str, name: Str) -> Eligibility {
+  service = @terms.services.get(name) else return :not_listed
+  if @visits_left(member, name) == 0 { :no_visits_left } else { :eligible(service) }
+}
+
 // The terms that the member's next covered claim gets if it names this service, or names none.
 internal fn Counters.terms_for(self, member: Str, service: Str?) -> Service {
-  if service is some(name) and @visits_left(member, name) != 0 { return @terms.services[name] }
-  @terms.ordinary()
+  name = service else return @terms.ordinary()
+  match @eligibility(member, name) {
+    :eligible(listed) => listed
+    :not_listed | :no_visits_left => @terms.ordinary()
+  }
 }
 
 // Splits the member's next covered claim, without counting it.

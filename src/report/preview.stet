@@ -47,16 +47,15 @@ fn terms_note(home: Household, next: Claim) -> Text {
   proved require home.networks.has(next.network)
 
   name = next.service else return ""
-  network = home.networks[next.network]
-  if not home.covers(next.member, next.date) or network.visits_left(next.member, name) != 0 {
-    return ""
-  }
+  if not home.covers(next.member, next.date) { return "" }
 
+  member = printf.replace_control_chars(next.member)
+  label = printf.replace_control_chars(next.network)
   service = printf.replace_control_chars(name)
-  if network.terms.services.has(name) {
-    "Ordinary terms: {printf.replace_control_chars(next.member)} has no {service} visits left\n"
-  } else {
-    "Ordinary terms: network {printf.replace_control_chars(next.network)} doesn't list {service}\n"
+  match home.networks[next.network].eligibility(next.member, name) {
+    :eligible(_) => ""
+    :not_listed => "Ordinary terms: network {label} doesn't list {service}\n"
+    :no_visits_left => "Ordinary terms: {member} has no {service} visits left\n"
   }
 }
 
