@@ -2,65 +2,13 @@
 
 must not panic
 
+part household/records, household/proofs
+
 import json { Json }
 import time { Date }
 import ./counters { Counters }
 import ./split { Remaining, Split }
 import ./terms { Money, Service, Terms }
-
-// One year of a plan, with the terms for each network label.
-pub data Plan { from: Date, through: Date, networks: Map<Text, Terms> }
-  where from <= through, "the plan year ends before it starts",
-    // A longer one is most likely a renewal that kept `from`, so last year's claims would count.
-    is_within_a_year(from, through), "the plan year is longer than a year"
-
-pub Plan is Json
-
-fn is_within_a_year(from: Date, through: Date) -> Bool {
-  claim result == is_before_anniversary(through, from)
-
-  from.months_until(through) < 12
-}
-
-// Whether `date` comes before the first anniversary of `start`. That of 29 February is 1 March.
-spec fn is_before_anniversary(date: Date, start: Date) -> Bool {
-  (month, day) = if start.month == 2 and start.day == 29 {
-    (3, 1)
-  } else {
-    (start.month, start.day)
-  }
-
-  date.year <= start.year
-    or date.year == start.year + 1
-      and (date.month < month or date.month == month and date.day < day)
-}
-
-// A time when someone is a member. Both of its days are included.
-pub data Membership { from: Date, through: Date? = none }
-  where from <= (through else from), "the membership ends before it starts"
-
-pub data Claim { member: Text, date: Date, network: Text, amount: Money, service: Text? = none }
-
-pub data Entry { filed: Claim, split: Split }
-
-// Deductible that a member paid under an earlier plan, as its insurer reported it.
-pub data Credit { member: Text, network: Text, amount: Money }
-
-// `counted` is less than was reported if a deductible or the member's ceiling had less left.
-pub data CreditEntry { reported: Credit, counted: Money }
-
-// `index` is the credit's position in the list, from 0.
-pub data RefusedCredit { index: Int, reason: Refusal }
-
-// A claim that's refused has no shares at all. Calling it uncovered would bill the member in full
-// for what is most likely a typing mistake, or a claim on another year's plan.
-pub table Refusal   | message: Str {
-  unknown_member    | "the household has no such member"
-  unknown_network   | "the plan has no such network"
-  outside_plan_year | "its date is outside the plan year"
-  too_large         | "the family's total would be too large to count"
-  unknown_service   | "the plan has no such service"
-}
 
 pub type Household {
   pub readonly from: Date,
@@ -113,113 +61,6 @@ pub type Household {
       }
     }
   }
-
-spec fn Entry.agrees_with(self, members: Map<Text, List<Membership>>) -> Bool {
-  spans = members.get(@filed.member) else return false
-  if includes(spans, @filed.date) {
-    @split.uncovered == 0
-  } else {
-    @split.uncovered == @filed.amount
-  }
-}
-
-spec fn includes(spans: [Membership], date: Date) -> Bool {
-  any span in spans {
-    not (date < span.from) and not (span.through is some(last) and last < date)
-  }
-}
-
-spec fn Entry.deductible_in(self, label: Str) -> Int {
-  if @filed.network == label { @split.deductible.units } else { 0 }
-}
-
-spec fn Entry.spending_in(self, label: Str) -> Int {
-  if @filed.network == label { @split.member_pays.units - @split.uncovered.units } else { 0 }
-}
-
-spec fn counted_in(credits: [CreditEntry], label: Str) -> Int {
-  credits.sum(credit => if credit.reported.network == label { credit.counted.units } else { 0 })
-}
-
-pub spec fn counted_for(credits: [CreditEntry], member: Str, label: Str) -> Int {
-  credits.sum(credit => {
-    is_own = credit.reported.member == member and credit.reported.network == label
-    if is_own { credit.counted.units } else { 0 }
-  })
-}
-
-// The cents that a credit counts for, after these others.
-spec fn due(credit: Credit, earlier: [CreditEntry], listed: Terms) -> Int {
-  paid = counted_for(earlier, credit.member, credit.network)
-  own = listed.deductible.individual.units - paid
-  family = listed.deductible.family.units - counted_in(earlier, credit.network)
-  fitting = min(credit.amount.units, min(own, family))
-  ceiling = listed.ceiling else return fitting
-  min(fitting, ceiling.individual.units - paid)
-}
-
-spec fn Household.family_deductible_in(self, label: Str) -> Int {
-  counted_in(@credits, label) + @entries.sum(entry => entry.deductible_in(label))
-}
-
-spec fn Household.family_spending_in(self, label: Str) -> Int {
-  counted_in(@credits, label) + @entries.sum(entry => entry.spending_in(label))
-}
-
-spec fn Household.deductible_by(self, member: Str, label: Str) -> Int {
-  claimed =
-    @entries.sum(entry => if entry.filed.member == member { entry.deductible_in(label) } else { 0 })
-  counted_for(@credits, member, label) + claimed
-}
-
-spec fn Household.spending_by(self, member: Str, label: Str) -> Int {
-  counted_for(@credits, member, label)
-    + @entries.sum(entry => if entry.filed.member == member { entry.spending_in(label) } else { 0 })
-}
-
-pub spec fn Household.visits_by(self, member: Str, label: Str, name: Str) -> Int {
-  @entries.count(entry => {
-    entry.filed.member == member
-      and entry.filed.network == label
-      and entry.filed.service == name
-      and entry.filed.amount > 0
-      and entry.split.uncovered == 0
-  })
-}
-
-// The terms that a covered claim is due in a network, by the claims that were posted before it.
-pub spec fn Household.terms_due(self, next: Claim, listed: Terms) -> Service {
-  ordinary = Service {
-    skips_deductible: false,
-    copay: 0,
-    coinsurance_percent: listed.coinsurance_percent,
-  }
-
-  name = next.service else return ordinary
-  service = listed.services.get(name) else return ordinary
-  visits = service.visits else return service
-  if @visits_by(next.member, next.network, name) < visits { service } else { ordinary }
-}
-
-// What the credits count for and the posted claims charge, added up, never passes a threshold.
-pub proof fn no_threshold_is_passed(home: Household, member: Text, label: Text) {
-  require home.networks.has(label)
-
-  spec limits = home.networks[label].terms
-  claim home.deductible_by(member, label) <= limits.deductible.individual.units
-  claim home.family_deductible_in(label) <= limits.deductible.family.units
-  claim if limits.ceiling is some(ceiling) {
-    home.spending_by(member, label) <= ceiling.individual.units
-      and home.family_spending_in(label) <= ceiling.family.units
-  }
-}
-
-// No claims but a household's entries count toward its thresholds, and no two are a year apart.
-pub proof fn no_claims_are_a_year_apart(home: Household) {
-  claim every one in home.entries {
-    every other in home.entries { is_before_anniversary(other.filed.date, one.filed.date) }
-  }
-}
 
 pub fn Household.new(plan: Plan, take members: Map<Text, List<Membership>>) -> Household {
   claim result.from == plan.from and result.through == plan.through
@@ -399,20 +240,6 @@ fn Household.refusal(self, next: Claim) -> Refusal? {
   if next.service is some(name) and not @has_service(name) { return :unknown_service }
   if not (@from <= next.date <= @through) { return :outside_plan_year }
   none
-}
-
-// Whether the reason is true of the claim. Several can be.
-pub spec fn Household.has_reason(self, next: Claim, reason: Refusal) -> Bool {
-  match reason {
-    :unknown_member => not @members.has(next.member)
-    :unknown_network => not @networks.has(next.network)
-    :unknown_service => next.service is some(name)
-      and every _, network in @networks { not network.terms.services.has(name) }
-    :outside_plan_year => next.date < @from or @through < next.date
-    :too_large => @covers(next.member, next.date)
-      and @networks.get(next.network) is some(network)
-      and network.would_overflow(next.member, next.amount, next.service)
-  }
 }
 
 // Returns what `post` would, and changes nothing.
