@@ -141,8 +141,7 @@ fn Household.add_credit(edit self, credit: Credit) fails Refusal {
     @networks.get(label)?.terms == (old @networks).get(label)?.terms
   }
 
-  if not @members.has(credit.member) { fail Refusal.unknown_member }
-  edit network = @networks.get(credit.network) else fail Refusal.unknown_network
+  edit network = @counters_for(credit.member, credit.network)
   counted = network.credit(credit.member, credit.amount)
   @credits.push(CreditEntry { reported: credit, counted })
 }
@@ -185,9 +184,7 @@ pub fn Household.remaining_for(self, member: Str, label: Str) -> Remaining fails
     if @members.has(member) { fails :unknown_network } else { fails :unknown_member }
   }
 
-  if not @members.has(member) { fail Refusal.unknown_member }
-  network = @networks.get(label) else fail Refusal.unknown_network
-  network.remaining_for(member)
+  @counters_for(member, label).remaining_for(member)
 }
 
 // The most that the whole family can still be charged on covered claims in a network, by the
@@ -223,8 +220,7 @@ pub fn Household.visits_left(self, member: Str, label: Str, service: Str) -> Int
     )
   }
 
-  if not @members.has(member) { fail Refusal.unknown_member }
-  network = @networks.get(label) else fail Refusal.unknown_network
+  network = @counters_for(member, label)
   if not @has_service(service) { fail Refusal.unknown_service }
   network.visits_left(member, service)
 }
@@ -234,12 +230,17 @@ fn Household.has_service(self, name: Str) -> Bool {
   @networks.any((_, network) => network.terms.services.has(name))
 }
 
-fn Household.refusal(self, next: Claim) -> Refusal? {
-  if not @members.has(next.member) { return :unknown_member }
-  if not @networks.has(next.network) { return :unknown_network }
-  if next.service is some(name) and not @has_service(name) { return :unknown_service }
-  if not (@from <= next.date <= @through) { return :outside_plan_year }
-  none
+// The counters of a network, for a member. An unknown member is refused before an unknown network.
+fn Household.counters_for(self, member: Str, label: Str) -> edit Counters fails Refusal {
+  if not @members.has(member) { fail Refusal.unknown_member }
+  @networks.get(label) else fail Refusal.unknown_network
+}
+
+// Refuses a claim for its first fault, unless that's a total that would be too large.
+fn Household.check_claim(self, next: Claim) fails Refusal {
+  _ = @counters_for(next.member, next.network)
+  if next.service is some(name) and not @has_service(name) { fail Refusal.unknown_service }
+  if not (@from <= next.date <= @through) { fail Refusal.outside_plan_year }
 }
 
 // Returns what `post` would, and changes nothing.
@@ -277,7 +278,7 @@ pub fn Household.preview(self, next: Claim) -> Split fails Refusal {
     )
   }
 
-  if @refusal(next) is some(reason) { fail reason }
+  @check_claim(next)
   if not @covers(next.member, next.date) { return split.uncovered(next.amount) }
   @networks[next.network].preview(next.member, next.amount, next.service) catch _ {
     fail Refusal.too_large
@@ -299,7 +300,7 @@ pub fn Household.post(edit self, next: Claim) -> Split fails Refusal {
     @networks.get(label)?.terms == (old @networks).get(label)?.terms
   }
 
-  if @refusal(next) is some(reason) { fail reason }
+  @check_claim(next)
   shares = if @covers(next.member, next.date) {
     @networks[next.network].add(next.member, next.amount, next.service) catch _ {
       fail Refusal.too_large
