@@ -245,15 +245,7 @@ fn Household.check_claim(self, next: Claim) fails Refusal {
 
 // Returns what `post` would, and changes nothing.
 pub fn Household.preview(self, next: Claim) -> Split fails Refusal {
-  spec is_valid = @members.has(next.member)
-    and @networks.has(next.network)
-    and @from <= next.date <= @through
-    and not @has_reason(next, :unknown_service)
-
-  claim if succeeds { is_valid and result.adds_up_to(next.amount) }
-  claim if fails and is_valid {
-    fails :too_large and @networks[next.network].family.total.checked_add(next.amount) is none
-  }
+  claim if succeeds { result.adds_up_to(next.amount) }
 
   // It's refused exactly when there's a reason to, and the reason that it gives is true.
   claim if succeeds {
@@ -261,6 +253,11 @@ pub fn Household.preview(self, next: Claim) -> Split fails Refusal {
   }
 
   claim if fails Refusal(reason) { @has_reason(next, reason) }
+
+  // It's too large only if the whole of it wouldn't fit in the family's total.
+  claim if fails :too_large {
+    @networks[next.network].family.total.checked_add(next.amount) is none
+  }
 
   claim if succeeds and not @covers(next.member, next.date) { result.uncovered == next.amount }
   claim if succeeds and @covers(next.member, next.date) {
