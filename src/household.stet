@@ -30,7 +30,8 @@ pub type Household {
   claim every index, credit in @credits {
     @members.has(credit.reported.member)
       and @networks.get(credit.reported.network) is some(network)
-      and credit.counted.units == due(credit.reported, @credits[..index], network.terms)
+      and credit.counted.units
+        == credit_cents_due(credit.reported, @credits[..index], network.terms)
   }
 
   // The family's counters hold every credit, and every covered claim that was posted, whoever has

@@ -170,12 +170,11 @@ spec fn is_countable(plan: Plan, file: HouseholdFile) -> Bool {
   credited = file.credits.sum(credit => credit.amount.units)
   claimed = file.claims.sum(filed => filed.amount.units)
   are_credits_known = every credit in file.credits {
-    file.members.has(credit.member)
-      and plan.networks.has(credit.network)
-      and file.credits_for == plan.from
+    file.members.has(credit.member) and plan.networks.has(credit.network)
   }
 
-  credited + claimed <= Int.max_value() and are_credits_known and every filed in file.claims {
+  are_credits_current = file.credits.is_empty() or file.credits_for == plan.from
+  are_claims_valid = every filed in file.claims {
     file.members.has(filed.member)
       and plan.networks.has(filed.network)
       and plan.from <= filed.date <= plan.through
@@ -183,4 +182,9 @@ spec fn is_countable(plan: Plan, file: HouseholdFile) -> Bool {
         any _, listed in plan.networks { listed.services.has(name) }
       }
   }
+
+  credited + claimed <= Int.max_value()
+    and are_credits_known
+    and are_credits_current
+    and are_claims_valid
 }

@@ -63,7 +63,7 @@ pub spec fn counted_for(credits: [CreditEntry], member: Str, label: Str) -> Int 
 }
 
 // The cents that a credit counts for, after these others.
-spec fn due(credit: Credit, earlier: [CreditEntry], listed: Terms) -> Int {
+spec fn credit_cents_due(credit: Credit, earlier: [CreditEntry], listed: Terms) -> Int {
   paid = counted_for(earlier, credit.member, credit.network)
   own = listed.deductible.individual.units - paid
   family = listed.deductible.family.units - counted_in(earlier, credit.network)
