@@ -59,9 +59,12 @@ SPEC.md and README.md give the rest.
 - An option that's given twice is a wrong command line, and neither value is used.
 
 ### Reports
-- If a member's threshold and the family's are both met, `status` says "met" for that member.
+- A member's row in `status` says "met" once their own threshold is, even if the family's is too,
+  and "family met" if only the family's is. A member who has no periods is shown as "never" covered.
 - A member's credits in a network have no line if they come to 0.00. Their sum is exact, even if
   it's above the largest amount.
-- `claims` shows the service that a claim names, even if the claim had the ordinary terms.
+- `claims` has its columns for services exactly when some network lists one. It shows the service
+  that a claim names, even if the claim had the ordinary terms.
+- A preview has a row for each part of the claim that isn't empty, and then the total.
 - A preview's note, and the lines outside the tables of `status`, show U+FFFD for each control
   character or direction mark in a name.

@@ -1,18 +1,24 @@
 # Family Deductible Progress
 
-A Stet library, with a small command, that answers "has this family met its deductible?". It folds a
-household's insurance claims into personal and family deductibles and spending ceilings, splits each
-claim wherever it crosses a threshold, reports what remains, and previews the next claim.
+This program helps a benefits help desk answer the question "has this family met its deductible?".
+A deductible is the amount that a member pays before insurance starts to share their costs, and a
+ceiling is the most that they pay in a year. You give it a plan's thresholds and a household's claims.
+It counts each claim toward the member's and the family's thresholds, reports what remains, and
+previews what the next claim would cost. It's a Stet library, with a small command that drives it.
 
 A covered claim has up to three parts. The member pays all of it until their own or the family's
 deductible is met. Then they pay a percentage, until their own or the family's ceiling is met. The
 insurer pays the rest. A [service](#services) can add a copay, or skip the deductible, and a
-[credit](#credits) honors deductible that was paid under an earlier plan. NOTES.md lists the choices
-that were made where the spec is silent.
+[credit](#credits) honors deductible that was paid under an earlier plan. [NOTES.md](NOTES.md) has the
+rules that must always hold, and the finer ones that this page leaves out.
 
 ## The command
-`stet build src/deductibles/main.stet` writes the program to tmp/deductibles. It only reads its two
-files.
+From this folder, build the command:
+
+    stet build src/deductibles/main.stet
+
+That writes it to tmp/deductibles. It reads a plan and a household from two files, and changes
+neither. Its main job is `status`, which shows what has been paid and what's left:
 
     $ tmp/deductibles status example/plan.json example/household.json
     Plan year 2027-01-01 to 2027-12-31, 5 claims
@@ -50,6 +56,8 @@ joins would owe. It then says so:
 "Every member" means those who are covered on at least one day of the plan year. If there are none,
 nothing is added. This is decided separately for the deductible and the ceiling, in each network.
 
+`preview` shows how one more claim would be split, without counting it:
+
     $ tmp/deductibles preview example/plan.json example/household.json \
         --member Cal --date 2027-09-01 --network in --amount 9000
     Part                  Amount  Member pays  Insurer pays
@@ -60,8 +68,8 @@ nothing is added. This is decided separately for the deductible and the ceiling,
 
 `tmp/deductibles claims example/plan.json example/household.json` lists how each claim was split.
 
-It exits with 1 if a plan, a household or a claim is refused, with 2 for a wrong command line or a
-file that can't be read, and with 101 if its output can't be written.
+The command exits with 1 if a plan, a household or a claim is refused, with 2 for a wrong command
+line or a file that can't be read, and with 101 if its output can't be written.
 
 ### The files
 Both are JSON. Start from [example/plan.json](example/plan.json) and
@@ -84,9 +92,8 @@ Both are JSON. Start from [example/plan.json](example/plan.json) and
   toward nothing. One that's dated outside the plan year is refused.
 - **Members' names** can't look alike. A file is refused if two are the same once invisible characters
   (Unicode's default ignorable ones) are dropped, whitespace at either end is trimmed, and accented
-  letters are encoded alike. Case and accents still tell names apart. Other look-alikes, such as a
-  Cyrillic letter for a Latin one, aren't caught, nor are a library caller's names checked. Claims,
-  credits and previews have to match a name exactly.
+  letters are encoded alike. Case and accents still tell names apart. Claims, credits and previews
+  have to match a name exactly.
 
 ### Services
 A network may give some kinds of care terms of their own, as
@@ -198,109 +205,98 @@ In your own project, run `stet add DIR benefits/deductibles`, where DIR is this 
 `Terms.services` and `Claim.service` may be left out. A `Split` has the claim's `copay`.
 `home.credits` has each credit as it was `reported`, and how much of it was `counted`.
 
+**Use `Household`'s calls, which check members and services.** `home.networks` holds a `Counters` for
+each network, and that checks neither. If the household has an Ann but no Anne,
+`home.remaining_for("Anne", "in")` fails with `unknown_member`, while
+`home.networks["in"].remaining_for("Anne")` answers as if she were a member who had paid nothing.
+
 **Drop your credits when you renew a plan.** `with_credits` can't tell which plan year they're for, so
 it would count last year's again.
 
-To read a `Plan` from JSON, use `json.decode_strict`. `json.decode` skips a misspelled `ceiling`,
-which leaves the network with none.
+### Invalid values
+Amounts, dates, thresholds and visits are checked at run time, as they come in. The command refuses a
+file that has a bad one. A caller who builds one, such as a `Limit` whose amounts are swapped or a
+`Plan` that's longer than a year, panics there. To get a failure instead, read the value from JSON.
+
+Of the input types, only `Plan` can be read by itself, as in `json.decode_strict<Plan>(source)`,
+which reads its terms too. To read a `Claim`, a `Credit` or a `Membership`, put it in a record of your
+own, as [example/read_claims.stet](example/read_claims.stet) does:
+
+    import benefits/deductibles { Claim }
+    import json { Json }
+
+    data ClaimsFile { claims: List<Claim> }
+
+    ClaimsFile is Json
+
+If the first claim's amount is -1, `json.decode_strict<ClaimsFile>(source)` then fails with the path
+"claims[0].amount" and the reason "can't be negative". Don't use `json.decode`, which skips a
+misspelled field. A misspelled `ceiling` would leave its network with none.
+
+## Limits
+- Network labels and service names aren't checked for looking alike. A plan may have both "in" and
+  "in ", and each then has its own deductible.
+- Members' names are checked only in a household file, and not when a library caller gives them. Some
+  look-alikes aren't caught there either, such as a Cyrillic letter for a Latin one.
+- Someone whose credit didn't count in full can pay more than the ceiling under the two plans together.
 
 ## What's proved
-**The library.** For every plan, household, list of credits and sequence of claims that it's given:
+These four promises are proved for every plan, household, list of credits and sequence of claims:
 
-- The member's and the insurer's shares add up to each claim exactly, and neither is negative.
-- On a covered claim, the member pays what's left of the deductible unless their terms skip it, then
-  any copay, and then their terms' percentage of the rest, up to what's left of the ceiling. A claim
-  that crosses it is cut at the nearest cent.
-- A covered claim gets a service's terms exactly when it names one that its network lists, and its
-  member hasn't run out of visits for it there. Otherwise it gets the ordinary terms. Each covered
-  claim above 0.00 for the service uses a visit, and the visits that are reported as left are exact.
-- No copay, and nothing paid on a claim that skips the deductible, counts toward a deductible.
-- Nobody pays more toward a deductible once their own or the family's is met.
-- Each credit in the list counts once, and only for its own member and network. It counts up to what's
-  left of its member's and the family's deductible, and of its member's ceiling. It adds no claim and
-  uses no visit.
-- A member's total is what they've paid on covered claims, plus the part of their credits that counted.
-  The family's is the sum of every member's, including those who have left. The deductible paid is
-  added up in the same way. A claim counts only in its own network, and only if its member was covered
-  that day.
-- In each network, neither a member's total nor the family's ever passes its ceiling. Someone whose
-  credit didn't count in full can still pay more than the ceiling under the two plans together.
-- Credits are refused exactly when one has an unknown member or network. The refusal names such a
-  credit, and its reason is true.
-- No two claims that are dated twelve months or more apart count toward the same threshold, since a
-  plan year always ends before its first anniversary. This doesn't cover a caller's credits, which
-  have no date.
-- What's reported as remaining is exact to the cent. The family's amount goes by the family's
-  thresholds alone, so it can be more than its members can be charged. It never goes up, and no covered
-  claim is charged more toward a threshold than the family had left of it.
-- A preview gives the same shares, or the same refusal, as posting the claim would, with credits too.
-- A claim is refused exactly when its member or network is unknown, it names a service that no
-  network lists, its date is outside the plan year, or what the member owes would take the family's
-  total past the largest amount. The reason that's given is true of the claim.
+1. The member's and the insurer's shares add up to each claim exactly, and neither is negative.
+2. Nobody pays more toward a deductible once either their own or the family's is met.
+3. Covered spending never passes its ceiling. That holds in each network, for each member and for the
+   family, and includes the credits that counted.
+4. What a member has paid stays in the family's total after they leave.
 
-**Reading the files.** These start from a file's bytes.
+These are proved of the library too:
 
-- The plan that's read is the one that the JSON means, and any JSON that means a valid plan is
-  accepted.
-- The household that's read has that plan's year and terms, the file's members, and exactly the
-  file's credits and claims, in the file's order.
-- A file's credits count only in the plan year that it names.
-- Every member's name is compared with every other's, and the file is refused if two look alike. Which
-  names count as looking alike is only tested.
-- Once its JSON has been read, a household is accepted if no two names look alike, any credits are for
-  the plan year, each credit and claim has a known member and network, each claim has a known service
-  or none and a date in the plan year, and the credits and claims together aren't above the largest
-  amount.
+- A covered claim is charged as this page describes. It gets its service's terms exactly when its
+  network lists them and its member has a visit left. No copay, and nothing paid on a claim that skips
+  the deductible, counts toward a deductible.
+- Each claim and credit counts once, and only for its own member and network. A claim counts only if
+  its member was covered that day, and a credit only up to what's left of the deductibles and its
+  member's ceiling. No two claims that are dated twelve months or more apart count toward the same
+  threshold.
+- The amounts and visits that are reported as left are exact, and the family's amounts never go up.
+- A preview gives the same shares, or the same refusal, as posting the claim would.
+- A claim is refused exactly when its member, network or service is unknown, its date is outside the
+  plan year, or the family's total would be too large to count. A credit is refused exactly when its
+  member or network is unknown. The reason that's given is true.
 
-**The reports.** These stop at single lines and at the rows of each table.
+These are proved of reading the files:
 
-- In `status`, a threshold is called "met" when the payments have reached it, and not before. A
-  member's says "family met" when the family's has been reached and theirs hasn't. A deductible that a
-  ceiling has ended first says so, and isn't called "met". Otherwise the amount shown
-  is what remains.
-- A family line that shows an amount left says that every member has met their own exactly when
-  someone is covered on a day of the plan year, and all who are have met it. When it says so, the next
-  claim in that network isn't charged any of that amount, whoever it's for.
-- Otherwise, a deductible line that shows an amount left says that no member can be charged it exactly
-  when someone is covered on a day of the plan year, and all who are have met their own deductible or
-  their own ceiling. Then too, the next claim in that network isn't charged any deductible.
-- Each member's row has their own amounts, and their visits left for each service that has `visits`.
-  Every period of membership is listed, or else "never".
-- A credit line has the exact sum of one member's credits in one network, as they were reported. Exactly
-  when less was counted, it also says how much was. There's no line for a sum of 0.00. That `status`
-  hands every credit to these sums is only tested.
-- `claims` has one row for each claim, in order, with that claim's shares. The rows have the service
-  and the copay exactly when some network lists a service.
-- `preview` has one row for each part that isn't empty, and then the total. The percentage that it
-  names is that of the claim's terms, and is the one that's charged.
-- A note follows a preview's table exactly when the claim is covered, names a service and doesn't get
-  its terms, and the note's reason is true. With a note, the claim is charged as if it named no service.
-  A covered claim with no note is charged on the terms of any service that it names.
+- The plan and the household are the ones that their JSON means, with exactly the file's credits and
+  claims, in order. A file's credits count only in the plan year that it names, and no two of its
+  members' names look alike.
+- A valid plan is accepted. So is a household whose JSON has been read, if it has none of the faults
+  above and its credits and claims together aren't above the largest amount.
+
+The proofs of the reports stop at single lines and rows:
+
+- In `status`, a member's row and a family line have the right amounts, and say "met" only once the
+  payments have reached a threshold. A family line has an ending exactly when this page says so, and
+  the next claim is then charged none of that line's amount.
+- A credit's line has the exact sum that was reported, and how much counted if that's less.
+- The rows of `claims` and of a preview have each claim's real shares. A preview's note is there
+  exactly when a covered claim doesn't get its service's terms, and its reason is true.
 
 The library, the reading of JSON and the reports never panic, short of running out of memory. A caller
-who builds an invalid value [does panic](#checked-at-run-time).
+who builds an [invalid value](#invalid-values) does.
 
-### Only tested
-- Putting the lines and rows together: the headings, the columns, the top line of `status` and each
-  network's first line, and that every network's section has its own lines and all the members.
-- The line for each service in `status`, that services come in the plan's order, and that each count of
-  visits is under its own heading.
-- That each credit line is printed once, with the right name, in its place in its network's section.
-- That a household file isn't refused for its JSON when that's correctly written.
-- How an amount, a date or a period is written, and the words of a family line's ending.
-- The command line, opening the files, printing, exit codes and the wording of errors.
-- Which reason is given for a file or a claim that has several faults, or when `visits_left` fails,
-  and that the first refused credit is the one that's named.
-- Which plans, services and memberships count as valid, such as when a ceiling may be below its
-  deductible, and that a plan year may last a full twelve months.
-- What the files' fields are called, and which of them can't be left out.
-- That another project can add and import the library, and panics if it builds too long a plan year.
+## What's only tested
+- The tests check how lines and rows are put together into a report. That covers the headings and the
+  columns, the lines that name the plan year, a network or a service, that every member and credit line
+  is shown once in the right place, and that `status` hands every credit to those lines' sums.
+- They check how amounts, dates and periods are written, and the words of the endings and the errors.
+- They check which plans, services and memberships count as valid, and which names look alike.
+- They check what the files' fields are called, which of them may be left out, and that correctly
+  written JSON is read as a household.
+- They check which fault is reported when there are several, and why `visits_left` fails.
+- They check the command line, opening the files, printing and exit codes, and that another project can
+  use the library.
 
-The library is also compared with a model that charges claims a cent at a time. So is every word
-that the three commands print, on generated households of three, with two networks, up to two
-services, credits and small amounts.
+The library is also compared with a model that charges claims a cent at a time. So is every word that
+the three commands print, on small generated households.
 
-### Checked at run time
-That amounts, dates, thresholds and visits make sense, as they come in. The command refuses a file that has
-a bad one. A caller of the library who builds one, such as a `Limit` whose amounts are swapped or
-a `Plan` that's longer than a year, panics there. One who needs a failure reads it as JSON.
+`stet prove` checks the proofs, and `stet test --scripts` runs the tests.

@@ -29,7 +29,8 @@ pub type Visits = terms.Visits
 pub type Split = split.Split
 pub type Remaining = split.Remaining
 
-// What `Household.networks` holds for each network.
+// What `Household.networks` holds for each network. Its calls don't check members or services, so
+// use Household's.
 pub type Counters = counters.Counters
 pub type Paid = counters.Paid
 pub type TotalTooLarge = counters.TotalTooLarge
