@@ -1,6 +1,6 @@
 // A plan and a household as JSON, and what each command should print for them, worked out from
-// cent_model.tests. The expected lines have one space between words, since main.tests has examples
-// that check how columns line up.
+// cent_model.tests. The expected lines have one space between words, since the examples in
+// deductibles/ check how columns line up.
 import ./cent_model { Bill, Care, Carried, Charge, Draw, Label, Model, Month, Offer, Person }
 
 // A period can also start or end in the month before the plan year, or in the one after it.
